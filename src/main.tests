@@ -1,4 +1,5 @@
 // These tests run the real server beside an empty database, on a simulated network and clock.
+import json
 import keys { FakeKeys }
 import server/db { Schema }
 import server/scenarios { Reply, TestClient, anonymous, as_user }
@@ -28,5 +29,22 @@ test "an admin adds accounts, and a stranger can't" {
     expect admin().post("/accounts", body).int_at("id") == 2
     expect admin().post("/accounts", `{"name":"bo","role":"pupil"}`).status() == 400
     expect anonymous().post("/accounts", body).status() == 401
+  })
+}
+
+fn add_account(name: Str, role: Str) -> TestClient {
+  id = admin()
+    .post("/accounts", json.object().put("name", name).put("role", role).finish())
+    .int_at("id")
+  with_token(name, admin().post("/accounts/{id}/token", "").text_at("token"))
+}
+
+test "only an admin hands out tokens, and a new token ends the last one" {
+  with_server(() => {
+    ann = add_account("ann", "author")
+    expect ann.post("/accounts/2/token", "").status() == 403
+    expect admin().post("/accounts/3/token", "").status() == 404
+    expect admin().post("/accounts/2/token", "").status() == 201
+    expect ann.post("/accounts/2/token", "").status() == 401
   })
 }
