@@ -9,12 +9,15 @@ import system
 import server/config
 import server/db { Db, Tx }
 import server/http
+import server/verbs { Verbs }
 import ./access { Role }
 import ./accounts
 import ./database
+import ./pieces
 
 fn add_routes(edit router: http.Router<Text>) {
   accounts.add_routes(edit router)
+  router.read("GET /pieces", (_: http.SignedIn<Text>) => pieces.catalog())
   router.health("/healthz", () => true)
 }
 

@@ -48,3 +48,13 @@ test "only an admin hands out tokens, and a new token ends the last one" {
     expect ann.post("/accounts/2/token", "").status() == 401
   })
 }
+
+// ## Pieces
+
+test "the catalog gives each piece's sockets" {
+  with_server(() => {
+    catalog = add_account("tom", "teacher").get("/pieces")
+    expect catalog.json_at("2") == `{"piece":"carbon","element":"C","sockets":4}`
+    expect anonymous().get("/pieces").status() == 401
+  })
+}
