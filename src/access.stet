@@ -6,7 +6,9 @@ import keys
 import sql { Row }
 import server/auth
 import server/http { Staff }
+import server/row_ids
 import server/tables
+import server/verbs
 
 // ## Callers
 
@@ -14,6 +16,17 @@ import server/tables
 pub type Role = teacher | author | admin
 pub Role is Json
 pub Role is Row
+
+// An author or an admin. A teacher gets 403.
+pub check Author {}
+
+pub Author is verbs.Caller<Text> {
+  checks = ["author"]
+  role = Int(Role.author)
+  fn admit(take _by: http.SignedIn<Text>, _given: (), edit _tx: verbs.NoDatabase) -> Author {
+    Author {}
+  }
+}
 
 // The first migration adds this account.
 const admin_id: Str = "1"
@@ -48,3 +61,26 @@ Accounts is tables.OfMember {
 pub fn accounts(admin: Staff<Text>) -> sql.Writable<Accounts, sql.Everyone> {
   Accounts.whole().for_staff(admin)
 }
+
+// Anyone who's signed in may read the cards, and only authors change them.
+pub type Cards {}
+Cards is tables.Shared { name = "card" }
+
+pub Cards is row_ids.Table {
+  Key = Int
+  fn column() -> row_ids.Column { Cards.whole().ids_in("id") }
+}
+
+pub type Atoms {}
+Atoms is tables.Shared { name = "atom" }
+
+pub type Bonds {}
+Bonds is tables.Shared { name = "bond" }
+
+pub fn cards() -> sql.Rows<Cards> { Cards.rows().read_only() }
+pub fn atoms() -> sql.Rows<Atoms> { Atoms.rows().read_only() }
+pub fn bonds() -> sql.Rows<Bonds> { Bonds.rows().read_only() }
+
+pub fn editable_cards(_: Author) -> sql.Writable<Cards, sql.Everyone> { Cards.rows() }
+pub fn editable_atoms(_: Author) -> sql.Writable<Atoms, sql.Everyone> { Atoms.rows() }
+pub fn editable_bonds(_: Author) -> sql.Writable<Bonds, sql.Everyone> { Bonds.rows() }

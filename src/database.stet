@@ -23,5 +23,30 @@ pub Migrations is db.Schema {
         insert into account (name, role) values ('admin', 'admin')
         """,
     ),
+    db.step(
+      "create_card",
+      """
+        create table card (
+          id bigserial primary key,
+          name text not null,
+          revision bigint not null default 1,
+          pieces jsonb not null);
+        create table atom (
+          card_id bigint not null references card on delete cascade,
+          number integer not null check (number >= 1),
+          piece text not null,
+          step integer not null check (step >= 1),
+          primary key (card_id, number));
+        create table bond (
+          card_id bigint not null,
+          from_atom integer not null,
+          to_atom integer not null check (from_atom < to_atom),
+          bond_order integer not null check (bond_order between 1 and 3),
+          primary key (card_id, from_atom, to_atom),
+          foreign key (card_id, from_atom) references atom on delete cascade,
+          foreign key (card_id, to_atom) references atom on delete cascade);
+        create index bond_by_to_atom on bond (card_id, to_atom)
+        """,
+    ),
   ]
 }

@@ -2,7 +2,7 @@
 import json
 import keys { FakeKeys }
 import server/db { Schema }
-import server/scenarios { Reply, TestClient, anonymous, as_user }
+import server/scenarios { Reply, TestClient, anonymous, as_user, kill, start }
 import server/test_db
 
 with scenarios
@@ -56,5 +56,72 @@ test "the catalog gives each piece's sockets" {
     catalog = add_account("tom", "teacher").get("/pieces")
     expect catalog.json_at("2") == `{"piece":"carbon","element":"C","sockets":4}`
     expect anonymous().get("/pieces").status() == 401
+  })
+}
+
+// ## Cards
+
+const water: Str = `{"type":"draw","atoms":["oxygen","hydrogen","hydrogen"],"bonds":[{"from":1,"to":2},{"from":3,"to":1}],"steps":[[1],[2,3]]}`
+
+const methane: Str = `{"type":"draw","atoms":["carbon","hydrogen","hydrogen","hydrogen","hydrogen"],"bonds":[{"from":1,"to":2},{"from":1,"to":3},{"from":1,"to":4},{"from":1,"to":5}],"steps":[[1],[2,3,4],[5]]}`
+
+fn post_card(client: TestClient, recipe: Str, name: Str = "A card") -> Reply {
+  client.post("/cards", "\{\"name\":\"{name}\",\"molecule\":{recipe}}")
+}
+
+fn add_card(client: TestClient, recipe: Str) -> Int { post_card(client, recipe).int_at("id") }
+
+fn is_refused(reply: Reply, status: Int, code: Str) -> Bool {
+  reply.status() == status and reply.text_at("code") == code
+}
+
+test "an author draws a card, and a teacher reads it after a restart" {
+  with_server(() => {
+    (ann, tom) = (add_account("ann", "author"), add_account("tom", "teacher"))
+    added = post_card(ann, water, "Water")
+    expect added.status() == 201 and post_card(tom, water).status() == 403
+    kill()
+    start([])
+
+    card = tom.get("/cards/1")
+    expect card.body == added.body and card.text_at("name") == "Water"
+    expect card.json_at("pieces") == `{"oxygen":1,"hydrogen":2}`
+    expect card.json_at("molecule")
+      == `{"atoms":["oxygen","hydrogen","hydrogen"],"bonds":[{"from":1,"to":2,"order":1},{"from":1,"to":3,"order":1}],"steps":[[1],[2,3]]}`
+    expect card.text_at("instructions.1")
+      == "Step 2: Take hydrogen H2, hydrogen H3. Connect O1 to H2, O1 to H3."
+    expect tom.get("/cards").int_at("items.size") == 1 and tom.get("/cards/2").status() == 404
+  })
+}
+
+test "a drawing that breaks a rule is refused, and says why" {
+  with_server(() => {
+    for (part, flawed, code) in [
+      (`"oxygen"`, `"chlorine"`, "too_many_bonds"),
+      (`"to":2`, `"to":4`, "no_such_atom"),
+      (`"to":2`, `"to":1`, "bonded_to_itself"),
+      (`"to":2`, `"to":3`, "bonded_twice"),
+      (`{"from":1,"to":2},`, "", "not_connected"),
+      ("[2,3]", "[2]", "not_placed"),
+      ("[2,3]", "[1,2,3]", "placed_twice"),
+      ("[2,3]", "[2,3],[]", "empty_step"),
+    ] {
+      expect is_refused(post_card(admin(), water.replace(part, flawed)), 422, code)
+    }
+
+    expect post_card(admin(), water.replace("oxygen", "gold")).status() == 400
+    expect post_card(admin(), water.replace(`"to":2`, `"to":2,"order":0`)).status() == 400
+    expect post_card(admin(), water, name: " ").status() == 400
+    expect admin().get("/cards").int_at("items.size") == 0
+  })
+}
+
+// This runs many times, and loses a different reply inside `simulate` each time.
+test "a retry doesn't add a card twice, even if a reply is lost" {
+  with_server(() => {
+    client = admin().with_header("idempotency-key", "k")
+    _ = simulate(only: [:lost_reply], () => post_card(client, methane))
+    expect post_card(client, methane).int_at("molecule.atoms.size") == 5
+    expect admin().get("/cards").int_at("items.size") == 1
   })
 }

@@ -2,7 +2,7 @@
 // steps are numbered from 1. Only this module can make or change a Molecule, so every one keeps the
 // claims below its type.
 import json { Json }
-import ./pieces { Piece }
+import ./pieces { Counts, Piece }
 
 // An atom names the step that places it, so no piece can be placed twice or left out.
 pub data Atom { piece: Piece, step: Int }
@@ -76,6 +76,23 @@ pub fn Molecule.new(take atoms: List<Atom>, take bonds: List<Bond>, step_count: 
   }
 
   Molecule { atoms, bonds, step_count }
+}
+
+pub fn Molecule.pieces(self) -> Counts {
+  claim every piece: Piece {
+    (result.get(piece) else 0) == @atoms.count(atom => atom.piece == piece)
+  }
+
+  var counts = Counts()
+  for at, each in @atoms {
+    invariant every piece: Piece {
+      (counts.get(piece) else 0) == @atoms[..at].count(atom => atom.piece == piece)
+    }
+
+    counts.get_or_insert(each.piece, 0) += 1
+  }
+
+  counts
 }
 
 fn check_ends(bonds: [Bond], atom_count: Int) {

@@ -29,6 +29,10 @@ pub Piece is Shown, FromText {
   fn read(text: Str) -> Piece? { Piece.from_name(text) }
 }
 
+// How many there are of each piece. The limit is far above any kit's.
+pub type Count = Int where 0 <= it <= 1_000_000
+pub type Counts = Map<Piece, Count>
+
 pub data Listing is Json { piece: Piece, element: Text, sockets: Int }
 
 pub fn catalog() -> List<Listing> {

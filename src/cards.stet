@@ -1,0 +1,102 @@
+// The routes for building cards.
+import error
+import json { Json }
+import sql { Row }
+import server/db { Page, Tx }
+import server/http { Created, SignedIn }
+import server/row
+import server/row_ids { Id }
+import server/verbs { Verbs }
+import ./access { Author, Cards }
+import ./drawing { Drawing }
+import ./inputs { Name, Paging }
+import ./molecule { Flaw, Molecule }
+import ./molecule_rows
+import ./pieces { Counts }
+
+pub fn add_routes(edit router: http.Router<Text>) {
+  router.read("GET /cards", list_cards)
+  router.query("GET /cards/:id", show_card)
+
+  // This is room for the largest drawing, even if it's indented.
+  router.with(http.Options { max_body: 1 << 20 }, group => {
+    group.change("POST /cards", add_card)
+  })
+}
+
+// A card's own row. Its `pieces` are counted from its atoms whenever those are saved.
+data Summary is Json, Row { id: Id<Cards>, name: Text, revision: Int, pieces: json.AsText<Counts> }
+
+data Card is Json {
+  id: Id<Cards>,
+  name: Text,
+  revision: Int,
+  pieces: Counts,
+  molecule: Drawing,
+  instructions: List<Text>,
+}
+
+// These are part of the card, and have no ids of their own.
+Card is row_ids.Searchable {
+  skip pieces
+  skip molecule
+}
+
+// How a card's molecule is made.
+type Recipe = draw(Drawing)
+Recipe is Json { tag = :member("type") }
+
+data NewCard is Json { name: Name, molecule: Recipe }
+
+fn list_cards(_: SignedIn<Text>, paging: Paging) -> Page<Summary> {
+  db.page<Summary>(access.cards(), "id", paging.page())
+}
+
+fn show_card(_: SignedIn<Text>, edit tx: Tx, id: Int) -> Card { load_card(edit tx, id) }
+
+fn add_card(author: Author, edit tx: Tx, new: NewCard) -> Created<Card> {
+  model = make(new.molecule)
+  id = row.required(tx.execute_one<Int>("""
+    insert into {access.editable_cards(author)} (name, pieces)
+    values ({new.name}, {json.AsText(model.pieces())}) returning id
+    """))
+  molecule_rows.insert(author, edit tx, id, model)
+  Created(load_card(edit tx, id))
+}
+
+fn load_card(edit tx: Tx, id: Int) -> Card {
+  summary = error.found(tx.find<Summary>(access.cards(), id))
+  model = molecule_rows.load(edit tx, id)
+  Card {
+    id: summary.id,
+    name: summary.name,
+    revision: summary.revision,
+    pieces: summary.pieces.value,
+    molecule: drawing.of(model),
+    instructions: drawing.instructions(model),
+  }
+}
+
+fn make(recipe: Recipe) -> Molecule {
+  match recipe {
+    :draw(drawn) => drawn.to_molecule() catch flaw { fail refusal(flaw) }
+  }
+}
+
+fn refusal(flaw: Flaw) -> error.Error {
+  match flaw {
+    :no_such_atom(atom) => error.new(422, "there is no atom {atom}", "no_such_atom")
+    :bonded_to_itself(atom) => error.new(422, "atom {atom} is bonded to itself", "bonded_to_itself")
+    :bonded_twice(from, to) => error.new(
+      422,
+      "atoms {from} and {to} are bonded twice; give one bond an order",
+      "bonded_twice",
+    )
+    :too_many_bonds(atom) =>
+      error.new(422, "atom {atom} has more bonds than its piece has sockets", "too_many_bonds")
+    :not_connected(atom) => error.new(422, "atom {atom} isn't connected to atom 1", "not_connected")
+    :not_placed(atom) => error.new(422, "no step places atom {atom}", "not_placed")
+    :placed_twice(atom) => error.new(422, "atom {atom} is placed twice", "placed_twice")
+    :empty_step(step) => error.new(422, "step {step} places no piece", "empty_step")
+  }
+}
