@@ -28,6 +28,8 @@ pub spec fn ends_are_within(bonds: [Bond], atom_count: Int) -> Bool {
   }
 }
 
+pub spec fn step_size(atoms: [Atom], step: Int) -> Int { atoms.count(atom => atom.step == step) }
+
 pub type Molecule {
   pub readonly atoms: List<Atom>,
   pub readonly bonds: List<Bond>,
@@ -41,7 +43,7 @@ pub type Molecule {
   claim ends_are_within(@bonds, @atoms.size)
   // One of the steps places each atom, and no step is empty.
   claim @step_count >= 0 and every atom in @atoms { 1 <= atom.step <= @step_count }
-  claim every step in 1..=@step_count { @atoms.count(atom => atom.step == step) > 0 }
+  claim every step in 1..=@step_count { step_size(@atoms, step) > 0 }
 
 // Why some atoms and bonds aren't a molecule.
 pub type Flaw =
@@ -78,10 +80,33 @@ pub fn Molecule.new(take atoms: List<Atom>, take bonds: List<Bond>, step_count: 
   Molecule { atoms, bonds, step_count }
 }
 
-pub fn Molecule.pieces(self) -> Counts {
-  claim every piece: Piece {
-    (result.get(piece) else 0) == @atoms.count(atom => atom.piece == piece)
+pub spec fn Molecule.count_of(self, piece: Piece) -> Int {
+  @atoms.count(atom => atom.piece == piece)
+}
+
+pub spec fn Molecule.open_sockets(self, atom: Int) -> Int {
+  if 1 <= atom <= @atoms.size {
+    @atoms[atom - 1].piece.sockets - sockets_used(@bonds, atom)
+  } else {
+    0
   }
+}
+
+pub spec fn Molecule.is_full(self) -> Bool {
+  every atom in 1..=@atoms.size { @open_sockets(atom) == 0 }
+}
+
+pub fn Molecule.has_atom(self, atom: Int) -> Bool { 1 <= atom <= @atoms.size }
+
+pub fn Molecule.free_sockets(self, atom: Int) -> Int {
+  require @has_atom(atom)
+  claim result == @open_sockets(atom)
+
+  @atoms[atom - 1].piece.sockets - count_used(@bonds, atom)
+}
+
+pub fn Molecule.pieces(self) -> Counts {
+  claim every piece: Piece { (result.get(piece) else 0) == @count_of(piece) }
 
   var counts = Counts()
   for at, each in @atoms {
@@ -134,4 +159,131 @@ pub fn connected_to(bonds: [Bond], start: Int) -> Set<Int> {
   }
 
   reached
+}
+
+// ## Changes
+// Joins and cuts are made of these. A molecule may be in several parts between two of them.
+
+// Removes an atom and its bonds, and its step if that's left empty. Later atoms and steps move down
+// by one.
+pub fn Molecule.remove_atom(edit self, atom: Int) {
+  require @has_atom(atom)
+  claim @atoms.size == (old @atoms).size - 1
+  claim every piece: Piece {
+    @count_of(piece) == (old self).count_of(piece) - Int((old @atoms)[atom - 1].piece == piece)
+  }
+
+  step = @atoms.remove(atom - 1).step
+  @bonds = bonds_without(@bonds, atom)
+  prove every other in 1..=@step_count { other == step or step_size(@atoms, other) > 0 }
+  if not @atoms.any(other => other.step == step) {
+    @atoms = without_step(@atoms, step)
+    @step_count -= 1
+  }
+}
+
+// What a number becomes when another is removed from the sequence.
+pub fn after_removal(number: Int, removed: Int) -> Int {
+  if number > removed { number - 1 } else { number }
+}
+
+fn without_step(atoms: [Atom], empty: Int) -> List<Atom> {
+  proved require every atom in atoms { atom.step != empty }
+  claim result.size == atoms.size and every at, atom in atoms { result[at].piece == atom.piece }
+  claim every step: Int {
+    step_size(result, step) == step_size(atoms, step + Int(step >= empty))
+  }
+
+  atoms.map(atom => Atom { ..atom, step: after_removal(atom.step, empty) })
+}
+
+fn bonds_without(bonds: [Bond], atom: Int) -> List<Bond> {
+  claim every other: Int {
+    sockets_used(result, other) <= sockets_used(bonds, other + Int(other >= atom))
+  }
+
+  claim every size: Int {
+    if 1 <= atom <= size and ends_are_within(bonds, size) { ends_are_within(result, size - 1) }
+  }
+
+  bonds.filter(bond => not bond.touches(atom)).map(bond => Bond {
+    ..bond,
+    from: after_removal(bond.from, atom),
+    to: after_removal(bond.to, atom),
+  })
+}
+
+// Adds a copy of `other`, whose atoms and steps are numbered after this molecule's.
+pub fn Molecule.append(edit self, other: Molecule) {
+  claim @atoms.size == (old @atoms).size + other.atoms.size
+  claim every piece: Piece {
+    @count_of(piece) == (old self).count_of(piece) + other.count_of(piece)
+  }
+
+  (atoms_before, steps_before) = (@atoms.size, @step_count)
+  @atoms.append(other.atoms.map(atom => Atom { ..atom, step: atom.step + steps_before }))
+  @bonds.append(other.bonds.map(bond => Bond {
+    ..bond,
+    from: bond.from + atoms_before,
+    to: bond.to + atoms_before,
+  }))
+
+  @step_count += other.step_count
+  prove every step in 1..=other.step_count {
+    step_size(@atoms, step + steps_before) >= step_size(other.atoms, step)
+  }
+
+  prove every step in steps_before + 1..=@step_count {
+    step_size(@atoms, step) >= step_size(other.atoms, step - steps_before)
+  }
+}
+
+pub fn Molecule.add_bond(edit self, bond: Bond) {
+  require @has_atom(bond.from) and @has_atom(bond.to) and bond.from != bond.to
+  require @free_sockets(bond.from) >= bond.order and @free_sockets(bond.to) >= bond.order
+
+  @bonds.push(bond)
+}
+
+// Puts a hydrogen in every open socket. Each is placed in the same step as the atom that it's on.
+pub fn Molecule.fill_sockets(edit self) {
+  claim @is_full()
+  claim every piece: Piece {
+    piece == :hydrogen or @count_of(piece) == (old self).count_of(piece)
+  }
+
+  size = @atoms.size
+  for atom in 1..size + 1 {
+    invariant @atoms.size >= size
+    invariant every other: Int { atom <= other <= size or @open_sockets(other) == 0 }
+    invariant every piece: Piece {
+      piece == :hydrogen or @count_of(piece) == (old self).count_of(piece)
+    }
+
+    open = @free_sockets(atom)
+    for added in 0..open {
+      invariant @atoms.size >= size and @open_sockets(atom) == open - added
+      invariant every other: Int { atom <= other <= size or @open_sockets(other) == 0 }
+      invariant every piece: Piece {
+        piece == :hydrogen or @count_of(piece) == (old self).count_of(piece)
+      }
+
+      @add_hydrogen(atom)
+    }
+  }
+}
+
+fn Molecule.add_hydrogen(edit self, atom: Int) {
+  proved require @open_sockets(atom) > 0
+  claim @atoms.size == (old @atoms).size + 1
+  claim every other: Int {
+    @open_sockets(other) == (old self).open_sockets(other) - Int(other == atom)
+  }
+
+  claim every piece: Piece {
+    piece == :hydrogen or @count_of(piece) == (old self).count_of(piece)
+  }
+
+  @atoms.push(Atom { piece: :hydrogen, step: @atoms[atom - 1].step })
+  @bonds.push(Bond { from: atom, to: @atoms.size })
 }

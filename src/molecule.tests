@@ -33,3 +33,38 @@ test "each atom has a step, and each step an atom" {
   expect Molecule([Atom { piece: :carbon, step: 2 }], [], 1) fails :not_placed(1)
   expect Molecule([Atom { piece: :carbon, step: 2 }], [], 2) fails :empty_step(1)
 }
+
+// C1=C2-O3, with a step for each atom.
+fn chain() -> Molecule {
+  Molecule(
+    [
+      Atom { piece: :carbon, step: 2 },
+      Atom { piece: :carbon, step: 1 },
+      Atom { piece: :oxygen, step: 3 },
+    ],
+    [Bond { from: 1, to: 2, order: 2 }, Bond { from: 2, to: 3 }],
+    3,
+  )
+}
+
+test "removing an atom takes its bonds and its empty step, and renumbers the rest" {
+  var model = chain()
+  model.remove_atom(1)
+  expect model.atoms == [Atom { piece: :carbon, step: 1 }, Atom { piece: :oxygen, step: 2 }]
+  expect model.bonds == [Bond { from: 1, to: 2 }] and model.step_count == 2
+}
+
+test "an appended molecule is numbered after the first, and can be bonded to it" {
+  var model = chain()
+  model.append(chain())
+  model.add_bond(Bond { from: 3, to: 4 })
+  expect model.atoms.map(atom => atom.step) == [2, 1, 3, 5, 4, 6]
+  expect model.bonds.map(bond => (bond.from, bond.to)) == [(1, 2), (2, 3), (4, 5), (5, 6), (3, 4)]
+}
+
+test "a new hydrogen is placed with the atom that it's on" {
+  var model = chain()
+  model.fill_sockets()
+  expect model.atoms[3..] == [2, 2, 1, 3].map(step => Atom { piece: :hydrogen, step })
+  expect model.bonds[2..].map(bond => (bond.from, bond.to)) == [(1, 4), (1, 5), (2, 6), (3, 7)]
+}
