@@ -9,8 +9,9 @@ import server/row_ids { Id }
 import server/verbs { Verbs }
 import ./access { Author, Cards }
 import ./drawing { Drawing }
+import ./edits
 import ./inputs { Name, Paging }
-import ./molecule { Flaw, Molecule }
+import ./molecule { Flaw, Molecule, Order }
 import ./molecule_rows
 import ./pieces { Counts }
 
@@ -43,8 +44,12 @@ Card is row_ids.Searchable {
 }
 
 // How a card's molecule is made.
-type Recipe = draw(Drawing)
+type Recipe = draw(Drawing) | join(Join)
 Recipe is Json { tag = :member("type") }
+
+// An edit renumbers a card's atoms, so an atom's number only has a meaning in one revision.
+data ChosenAtom { card: Int, revision: Int, atom: Int }
+data Join { first: ChosenAtom, second: ChosenAtom, order: Order = 1 }
 
 data NewCard is Json { name: Name, molecule: Recipe }
 
@@ -55,7 +60,7 @@ fn list_cards(_: SignedIn<Text>, paging: Paging) -> Page<Summary> {
 fn show_card(_: SignedIn<Text>, edit tx: Tx, id: Int) -> Card { load_card(edit tx, id) }
 
 fn add_card(author: Author, edit tx: Tx, new: NewCard) -> Created<Card> {
-  model = make(new.molecule)
+  model = make(edit tx, new.molecule)
   id = row.required(tx.execute_one<Int>("""
     insert into {access.editable_cards(author)} (name, pieces)
     values ({new.name}, {json.AsText(model.pieces())}) returning id
@@ -77,9 +82,45 @@ fn load_card(edit tx: Tx, id: Int) -> Card {
   }
 }
 
-fn make(recipe: Recipe) -> Molecule {
-  match recipe {
+fn make(edit tx: Tx, recipe: Recipe) -> Molecule {
+  model = match recipe {
     :draw(drawn) => drawn.to_molecule() catch flaw { fail refusal(flaw) }
+    :join(Join { first, second, order }) => {
+      left = load_source(edit tx, first.card, first.revision)
+      right = load_source(edit tx, second.card, second.revision)
+      edits.join(left, first.atom, right, second.atom, order) catch e { fail join_refusal(e) }
+    }
+  }
+
+  if model.atoms.size > drawing.max_atoms {
+    fail error.new(422, "a card can't have more than {drawing.max_atoms} atoms", "too_many_atoms")
+  }
+
+  model
+}
+
+fn load_source(edit tx: Tx, id: Int, revision: Int) -> Molecule {
+  summary = tx.find<Summary>(access.cards(), id)
+    else fail error.new(422, "there is no card {id}", "no_such_card")
+  check_revision(summary, revision)
+  molecule_rows.load(edit tx, id)
+}
+
+fn check_revision(card: Summary, revision: Int) {
+  if card.revision != revision {
+    fail error.conflict("card {card.id.value} is at revision {card.revision}", "wrong_revision")
+  }
+}
+
+fn join_refusal(e: edits.JoinError) -> error.Error {
+  match e {
+    :no_such_atom(side, atom) =>
+      error.new(422, "the {side} card has no atom {atom}", "no_such_atom")
+    :no_room(side, atom) => error.new(
+      422,
+      "atom {atom} of the {side} card has too few hydrogens or open sockets for that bond",
+      "no_room",
+    )
   }
 }
 

@@ -125,3 +125,42 @@ test "a retry doesn't add a card twice, even if a reply is lost" {
     expect admin().get("/cards").int_at("items.size") == 1
   })
 }
+
+// ## Joins and cuts
+
+fn atom_of(card: Int, atom: Int, revision: Int = 1) -> Text {
+  json.object().put("card", card).put("revision", revision).put("atom", atom).finish()
+}
+
+fn join(first: Str, second: Str, order: Int = 1) -> Text {
+  "\{\"type\":\"join\",\"first\":{first},\"second\":{second},\"order\":{order}}"
+}
+
+test "a join makes a new card, and leaves the two that it copies" {
+  with_server(() => {
+    (one, two) = (post_card(admin(), methane), post_card(admin(), water))
+    methanol = post_card(admin(), join(atom_of(1, 1), atom_of(2, 1)))
+    expect methanol.json_at("pieces") == `{"carbon":1,"oxygen":1,"hydrogen":4}`
+    expect methanol.json_at("molecule.steps") == "[[1],[2,3,4],[5],[6]]"
+
+    ethene = post_card(admin(), join(atom_of(1, 1), atom_of(1, 1), order: 2))
+    expect ethene.json_at("molecule.bonds.2") == `{"from":1,"to":4,"order":2}`
+    expect admin().get("/cards/1").body == one.body and admin().get("/cards/2").body == two.body
+  })
+}
+
+test "a join that can't be made is refused" {
+  with_server(() => {
+    carbon = atom_of(add_card(admin(), methane), 1)
+    expect is_refused(post_card(admin(), join(carbon, atom_of(1, 2))), 422, "no_room")
+    expect is_refused(post_card(admin(), join(carbon, atom_of(1, 6))), 422, "no_such_atom")
+    expect is_refused(post_card(admin(), join(carbon, atom_of(2, 1))), 422, "no_such_card")
+    expect is_refused(
+      post_card(admin(), join(carbon, atom_of(1, 1, revision: 2))),
+      409,
+      "wrong_revision",
+    )
+    expect post_card(admin(), join(carbon, carbon, order: 4)).status() == 400
+    expect admin().get("/cards").int_at("items.size") == 1
+  })
+}

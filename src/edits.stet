@@ -1,0 +1,73 @@
+// Makes a new molecule from others. The result has a hydrogen in every socket that would be open.
+import ./molecule { Bond, Molecule, Order }
+import ./pieces { Piece }
+
+pub type Side = first | second
+
+pub type JoinError = no_such_atom(side: Side, atom: Int) | no_room(side: Side, atom: Int)
+
+// Bonds an atom of the first molecule to one of the second. The first's atoms and steps come first.
+pub fn join(
+  first: Molecule,
+  first_atom: Int,
+  second: Molecule,
+  second_atom: Int,
+  order: Order,
+) -> Molecule {
+  claim if succeeds { result.is_full() }
+
+  // Only hydrogen is added or removed.
+  claim if succeeds {
+    every piece: Piece {
+      piece == :hydrogen or result.count_of(piece) == first.count_of(piece) + second.count_of(piece)
+    }
+  }
+
+  var joined = copy first, added = copy second
+  from = make_room(edit joined, :first, first_atom, order)
+  to = joined.atoms.size + make_room(edit added, :second, second_atom, order)
+  joined.append(added)
+
+  // allow(slow-guard): It reads the bonds twice for each join.
+  joined.add_bond(Bond { from, to, order })
+  joined.fill_sockets()
+  joined
+}
+
+// Takes just enough hydrogens off an atom to give it `sockets` open ones, starting with the highest
+// numbered. Returns the atom's number afterward.
+fn make_room(edit model: Molecule, side: Side, chosen: Int, sockets: Order) -> Int {
+  claim every piece: Piece {
+    piece == :hydrogen or model.count_of(piece) == (old model).count_of(piece)
+  }
+
+  if not model.has_atom(chosen) { fail JoinError.no_such_atom(side, chosen) }
+
+  var atom = chosen
+  while model.free_sockets(atom) < sockets {
+    invariant every piece: Piece {
+      piece == :hydrogen or model.count_of(piece) == (old model).count_of(piece)
+    }
+
+    hydrogen = last_hydrogen_on(model, atom) else fail JoinError.no_room(side, chosen)
+    model.remove_atom(hydrogen)
+    atom = molecule.after_removal(atom, hydrogen)
+  }
+
+  atom
+}
+
+fn last_hydrogen_on(model: Molecule, atom: Int) -> Int? {
+  claim if result is some(found) {
+    model.has_atom(found) and model.atoms[found - 1].piece == :hydrogen
+  }
+
+  for other in reverse 1..model.atoms.size + 1 {
+    if model.atoms[other - 1].piece == :hydrogen
+        and model.bonds.any(bond => bond.joins(atom, other)) {
+      return other
+    }
+  }
+
+  none
+}
