@@ -44,12 +44,13 @@ Card is row_ids.Searchable {
 }
 
 // How a card's molecule is made.
-type Recipe = draw(Drawing) | join(Join)
+type Recipe = draw(Drawing) | join(Join) | cut(Cut)
 Recipe is Json { tag = :member("type") }
 
 // An edit renumbers a card's atoms, so an atom's number only has a meaning in one revision.
 data ChosenAtom { card: Int, revision: Int, atom: Int }
 data Join { first: ChosenAtom, second: ChosenAtom, order: Order = 1 }
+data Cut { card: Int, revision: Int, keep: Int, remove: Int }
 
 data NewCard is Json { name: Name, molecule: Recipe }
 
@@ -90,6 +91,10 @@ fn make(edit tx: Tx, recipe: Recipe) -> Molecule {
       right = load_source(edit tx, second.card, second.revision)
       edits.join(left, first.atom, right, second.atom, order) catch e { fail join_refusal(e) }
     }
+    :cut(Cut { card, revision, keep, remove }) => {
+      source = load_source(edit tx, card, revision)
+      edits.cut(source, keep, remove) catch e { fail cut_refusal(e) }
+    }
   }
 
   if model.atoms.size > drawing.max_atoms {
@@ -121,6 +126,13 @@ fn join_refusal(e: edits.JoinError) -> error.Error {
       "atom {atom} of the {side} card has too few hydrogens or open sockets for that bond",
       "no_room",
     )
+  }
+}
+
+fn cut_refusal(e: edits.CutError) -> error.Error {
+  match e {
+    :not_bonded => error.new(422, "no bond joins those two atoms", "not_bonded")
+    :in_ring => error.new(422, "that bond is part of a ring, so nothing would come away", "in_ring")
   }
 }
 

@@ -71,3 +71,33 @@ fn last_hydrogen_on(model: Molecule, atom: Int) -> Int? {
 
   none
 }
+
+pub type CutError = not_bonded | in_ring
+
+// Breaks the bond between two atoms, and drops `remove` with all that's still attached to it. What
+// remains keeps its order.
+pub fn cut(source: Molecule, keep: Int, remove: Int) -> Molecule {
+  claim if succeeds { result.is_full() }
+
+  // Nothing but hydrogen is added.
+  claim if succeeds {
+    every piece: Piece {
+      piece == :hydrogen or result.count_of(piece) <= source.count_of(piece)
+    }
+  }
+
+  if not source.bonds.any(bond => bond.joins(keep, remove)) { fail CutError.not_bonded }
+  group = molecule.connected_to(source.bonds.filter(bond => not bond.joins(keep, remove)), remove)
+  if group.has(keep) { fail CutError.in_ring }
+
+  // Going backward leaves the numbers of the atoms that are still to be removed as they were.
+  var rest = copy source
+  for atom in reverse 1..source.atoms.size + 1 {
+    invariant every piece: Piece { rest.count_of(piece) <= source.count_of(piece) }
+
+    if group.has(atom) { rest.remove_atom(atom) }
+  }
+
+  rest.fill_sockets()
+  rest
+}

@@ -41,6 +41,29 @@ test "a join needs an atom with enough hydrogens or open sockets" {
   expect join(methane, 1, methane, each(0, 6, Int.max_value()), 1) fails :no_such_atom(:second, _)
 }
 
+test "cutting ethanol leaves ethane or water, and drops the steps that are left empty" {
+  ethanol = chain([:carbon, :carbon, :oxygen])
+  expect formula(cut(ethanol, 2, 3)) == "H6 C2" and cut(ethanol, 2, 3).step_count == 2
+  expect drawing.instructions(cut(ethanol, 3, 2))
+    == ["Step 1: Take oxygen O1, hydrogen H2, hydrogen H3. Connect O1 to H2, O1 to H3."]
+}
+
+test "a cut double bond is replaced by two hydrogens" {
+  methane = chain([:carbon])
+  expect cut(join(methane, 1, methane, 1, 2), 1, 4) == methane
+}
+
+test "a cut needs a bond that isn't part of a ring" {
+  var ring = Molecule(
+    List.filled(3, Atom { piece: :carbon, step: 1 }),
+    [Bond { from: 1, to: 2 }, Bond { from: 2, to: 3 }],
+    1,
+  )
+  expect cut(ring, 1, each(1, 3, 0, 4, Int.max_value())) fails :not_bonded
+  ring.add_bond(Bond { from: 3, to: 1 })
+  expect cut(ring, 1, 2) fails :in_ring
+}
+
 // ## A slow model
 // It gives atoms labels that never change, numbers them only at the end, and shares no code with
 // the edits.
@@ -109,6 +132,20 @@ fn model_join(first: Molecule, a: Int, second: Molecule, b: Int, order: Order) -
   both.finish()
 }
 
+fn model_cut(source: Molecule, keep: Int, remove: Int) -> Molecule? {
+  var rest = sketch(source)
+  rest.sticks.retain(stick => [stick.from, stick.to].sorted() != [keep, remove].sorted())
+
+  var kept: List<Int> = [keep]
+  for _ in source.atoms {
+    for label in kept.flat_map(label => rest.ends(label)) { kept.push_unique(label) }
+  }
+
+  if kept.has(remove) { return none }
+  rest.drop(rest.balls.map(ball => ball.label).filter(label => not kept.has(label)))
+  rest.finish()
+}
+
 // Draws a molecule of any shape, with its atoms and steps in any order. It may have rings, multiple
 // bonds and open sockets.
 fn random_molecule(edit rng: random.Rng) -> Molecule {
@@ -159,6 +196,20 @@ test "a join at any two atoms matches the model" (seed: u64, order: Order) {
         expect join(first, a, second, b, order) == expected
       } else {
         expect join(first, a, second, b, order) fails :no_room(_, _)
+      }
+    }
+  }
+}
+
+test "a cut at any bond matches the model" (seed: u64) {
+  var rng = random.new(seed)
+  source = random_molecule(edit rng)
+  for bond in source.bonds {
+    for (keep, remove) in [(bond.from, bond.to), (bond.to, bond.from)] {
+      if model_cut(source, keep, remove) is some(expected) {
+        expect cut(source, keep, remove) == expected
+      } else {
+        expect cut(source, keep, remove) fails :in_ring
       }
     }
   }

@@ -164,3 +164,36 @@ test "a join that can't be made is refused" {
     expect admin().get("/cards").int_at("items.size") == 1
   })
 }
+
+fn cut(card: Int, keep: Int, remove: Int, revision: Int = 1) -> Text {
+  json.object()
+    .put("type", "cut")
+    .put("card", card)
+    .put("revision", revision)
+    .put("keep", keep)
+    .put("remove", remove)
+    .finish()
+}
+
+test "a cut makes a new card, and leaves the one that it copies" {
+  with_server(() => {
+    recipe = join(atom_of(add_card(admin(), methane), 1), atom_of(add_card(admin(), water), 1))
+    methanol = post_card(admin(), recipe)
+    rest = post_card(admin(), cut(3, keep: 5, remove: 1))
+    expect rest.json_at("molecule.atoms") == `["oxygen","hydrogen","hydrogen"]`
+    expect rest.json_at("molecule.steps") == "[[1,3],[2]]"
+    expect admin().get("/cards/3").body == methanol.body
+  })
+}
+
+test "a cut that can't be made is refused" {
+  with_server(() => {
+    ring = add_card(
+      admin(),
+      `{"type":"draw","atoms":["carbon","carbon","oxygen"],"bonds":[{"from":1,"to":2},{"from":2,"to":3},{"from":3,"to":1}],"steps":[[1,2,3]]}`,
+    )
+    expect is_refused(post_card(admin(), cut(ring, 1, 2)), 422, "in_ring")
+    expect is_refused(post_card(admin(), cut(ring, 1, 4)), 422, "not_bonded")
+    expect is_refused(post_card(admin(), cut(ring, 1, 2, revision: 0)), 409, "wrong_revision")
+  })
+}
