@@ -18,10 +18,12 @@ import ./pieces { Counts }
 pub fn add_routes(edit router: http.Router<Text>) {
   router.read("GET /cards", list_cards)
   router.query("GET /cards/:id", show_card)
+  router.change("DELETE /cards/:id", delete_card)
 
   // This is room for the largest drawing, even if it's indented.
   router.with(http.Options { max_body: 1 << 20 }, group => {
     group.change("POST /cards", add_card)
+    group.change("PATCH /cards/:id", edit_card)
   })
 }
 
@@ -54,6 +56,9 @@ data Cut { card: Int, revision: Int, keep: Int, remove: Int }
 
 data NewCard is Json { name: Name, molecule: Recipe }
 
+// `revision` is the one that the author last saw, so that nobody undoes an edit unawares.
+data CardEdit is Json { revision: Int, name: Name?, molecule: Recipe? }
+
 fn list_cards(_: SignedIn<Text>, paging: Paging) -> Page<Summary> {
   db.page<Summary>(access.cards(), "id", paging.page())
 }
@@ -68,6 +73,31 @@ fn add_card(author: Author, edit tx: Tx, new: NewCard) -> Created<Card> {
     """))
   molecule_rows.insert(author, edit tx, id, model)
   Created(load_card(edit tx, id))
+}
+
+// A recipe may name the card itself, which joins or cuts it in place.
+fn edit_card(author: Author, edit tx: Tx, id: Int, change: CardEdit) -> Card {
+  before = error.found(tx.find<Summary>(access.cards(), id))
+  check_revision(before, change.revision)
+
+  var after = Summary {
+    ..before,
+    name: change.name else before.name,
+    revision: before.revision + 1,
+  }
+
+  if change.molecule is some(recipe) {
+    model = make(edit tx, recipe)
+    molecule_rows.replace_all(author, edit tx, id, model)
+    after.pieces = json.AsText(model.pieces())
+  }
+
+  tx.save(access.editable_cards(author), before, after)
+  load_card(edit tx, id)
+}
+
+fn delete_card(author: Author, edit tx: Tx, id: Int) {
+  tx.must_change("delete from {access.editable_cards(author)} where id = {id}")
 }
 
 fn load_card(edit tx: Tx, id: Int) -> Card {

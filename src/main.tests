@@ -1,6 +1,7 @@
 // These tests run the real server beside an empty database, on a simulated network and clock.
 import json
 import keys { FakeKeys }
+import tasks
 import server/db { Schema }
 import server/scenarios { Reply, TestClient, anonymous, as_user, kill, start }
 import server/test_db
@@ -195,5 +196,40 @@ test "a cut that can't be made is refused" {
     expect is_refused(post_card(admin(), cut(ring, 1, 2)), 422, "in_ring")
     expect is_refused(post_card(admin(), cut(ring, 1, 4)), 422, "not_bonded")
     expect is_refused(post_card(admin(), cut(ring, 1, 2, revision: 0)), 409, "wrong_revision")
+  })
+}
+
+// ## Editing a card
+
+fn edit_card(client: TestClient, id: Int, recipe: Str, revision: Int = 1) -> Reply {
+  client.patch("/cards/{id}", "\{\"revision\":{revision},\"molecule\":{recipe}}")
+}
+
+test "a card is joined, cut and renamed in place, and its copies stay as they were" {
+  with_server(() => {
+    id = add_card(admin(), methane)
+    ethane = join(atom_of(id, 1), atom_of(id, 1))
+    made_from_it = post_card(admin(), ethane)
+    expect edit_card(admin(), id, ethane).json_at("pieces") == `{"carbon":2,"hydrogen":6}`
+    expect is_refused(edit_card(admin(), id, cut(id, 1, 5), revision: 2), 409, "wrong_revision")
+    expect edit_card(admin(), id, cut(id, 1, 5, revision: 2), revision: 2).status() == 200
+
+    renamed = admin().patch("/cards/{id}", `{"revision":3,"name":"Marsh gas"}`)
+    expect renamed.text_at("name") == "Marsh gas" and renamed.int_at("revision") == 4
+    expect renamed.json_at("pieces") == `{"carbon":1,"hydrogen":4}`
+    expect admin().delete("/cards/{id}").status() == 204
+    expect edit_card(admin(), id, water).status() == 404
+    expect admin().get("/cards/2").body == made_from_it.body
+  })
+}
+
+test "when two authors edit a card at once, one is told, and the other's is saved whole" {
+  with_server(() => {
+    authors = [add_account("ann", "author"), add_account("bo", "author")]
+    id = add_card(admin(), methane)
+    recipes = [copy water, join(atom_of(id, 1), atom_of(id, 1))]
+    replies = tasks.map_index(2, i => edit_card(authors[i], id, recipes[i]))
+    expect replies.map(reply => reply.status()).sorted() == [200, 409]
+    expect replies.any(reply => reply.body == admin().get("/cards/{id}").body)
   })
 }

@@ -46,3 +46,9 @@ pub fn insert(author: Author, edit tx: Tx, card_id: Int, model: Molecule) {
     }),
   )
 }
+
+pub fn replace_all(author: Author, edit tx: Tx, card_id: Int, model: Molecule) {
+  // The bonds go with their atoms.
+  tx.execute("delete from {access.editable_atoms(author)} where card_id = {card_id}")
+  insert(author, edit tx, card_id, model)
+}
