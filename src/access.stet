@@ -84,3 +84,15 @@ pub fn bonds() -> sql.Rows<Bonds> { Bonds.rows().read_only() }
 pub fn editable_cards(_: Author) -> sql.Writable<Cards, sql.Everyone> { Cards.rows() }
 pub fn editable_atoms(_: Author) -> sql.Writable<Atoms, sql.Everyone> { Atoms.rows() }
 pub fn editable_bonds(_: Author) -> sql.Writable<Bonds, sql.Everyone> { Bonds.rows() }
+
+// The same goes for the kits that the maker sells.
+pub type Kits {}
+Kits is tables.Shared { name = "kit" }
+
+pub Kits is row_ids.Table {
+  Key = Int
+  fn column() -> row_ids.Column { Kits.whole().ids_in("id") }
+}
+
+pub fn kits() -> sql.Rows<Kits> { Kits.rows().read_only() }
+pub fn editable_kits(_: Author) -> sql.Writable<Kits, sql.Everyone> { Kits.rows() }

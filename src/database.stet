@@ -48,5 +48,9 @@ pub Migrations is db.Schema {
         create index bond_by_to_atom on bond (card_id, to_atom)
         """,
     ),
+    db.step(
+      "create_kit",
+      "create table kit (id bigserial primary key, name text not null, pieces jsonb not null)",
+    ),
   ]
 }

@@ -13,12 +13,14 @@ import server/verbs { Verbs }
 import ./access { Role }
 import ./accounts
 import ./database
+import ./kits
 import ./cards
 import ./pieces
 
 fn add_routes(edit router: http.Router<Text>) {
   accounts.add_routes(edit router)
   cards.add_routes(edit router)
+  kits.add_routes(edit router)
   router.read("GET /pieces", (_: http.SignedIn<Text>) => pieces.catalog())
   router.health("/healthz", () => true)
 }

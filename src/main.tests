@@ -233,3 +233,30 @@ test "when two authors edit a card at once, one is told, and the other's is save
     expect replies.any(reply => reply.body == admin().get("/cards/{id}").body)
   })
 }
+
+// ## Kits
+
+fn kit(carbon: Int, hydrogen: Int, oxygen: Int = 0, name: Str = "A kit") -> Text {
+  counts = json.object().put("carbon", carbon).put("oxygen", oxygen).put("hydrogen", hydrogen)
+  json.object().put("name", name).object("pieces", counts).finish()
+}
+
+test "authors keep the list of kits, and teachers read it" {
+  with_server(() => {
+    (ann, tom) = (add_account("ann", "author"), add_account("tom", "teacher"))
+    expect ann.post("/kits", kit(2, 6)).status() == 201
+      and tom.post("/kits", kit(2, 6)).status() == 403
+    expect ann.put("/kits/1", kit(3, 8)).status() == 200
+      and ann.put("/kits/2", kit(3, 8)).status() == 404
+    expect tom.get("/kits/1").json_at("pieces") == `{"carbon":3,"oxygen":0,"hydrogen":8}`
+    expect ann.delete("/kits/1").status() == 204 and tom.get("/kits").int_at("items.size") == 0
+  })
+}
+
+test "a kit counts each known piece once" {
+  with_server(() => {
+    for counts in [`{"carbon":-1}`, `{"carbon":1000001}`, `{"gold":1}`, `{"carbon":1,"carbon":2}`] {
+      expect admin().post("/kits", "\{\"name\":\"A kit\",\"pieces\":{counts}}").status() == 400
+    }
+  })
+}
