@@ -96,3 +96,23 @@ pub Kits is row_ids.Table {
 
 pub fn kits() -> sql.Rows<Kits> { Kits.rows().read_only() }
 pub fn editable_kits(_: Author) -> sql.Writable<Kits, sql.Everyone> { Kits.rows() }
+
+pub type Lessons {}
+Lessons is tables.Shared { name = "lesson" }
+
+pub Lessons is row_ids.Table {
+  Key = Int
+  fn column() -> row_ids.Column { Lessons.whole().ids_in("id") }
+}
+
+pub type LessonCards {}
+LessonCards is tables.Shared { name = "lesson_card" }
+
+// These are every lesson's. Look them up only by the ids of lessons that the caller may see.
+pub fn lesson_cards() -> sql.Rows<LessonCards> { LessonCards.rows().read_only() }
+
+pub fn editable_lessons(_: Author) -> sql.Writable<Lessons, sql.Everyone> { Lessons.rows() }
+
+pub fn editable_lesson_cards(_: Author) -> sql.Writable<LessonCards, sql.Everyone> {
+  LessonCards.rows()
+}

@@ -97,6 +97,11 @@ fn edit_card(author: Author, edit tx: Tx, id: Int, change: CardEdit) -> Card {
 }
 
 fn delete_card(author: Author, edit tx: Tx, id: Int) {
+  if tx.one<Int>("select lesson_id from {access.lesson_cards()} where card_id = {id} limit 1")
+      is some(lesson) {
+    fail error.conflict("lesson {lesson} uses this card", "in_use")
+  }
+
   tx.must_change("delete from {access.editable_cards(author)} where id = {id}")
 }
 

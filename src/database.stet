@@ -52,5 +52,22 @@ pub Migrations is db.Schema {
       "create_kit",
       "create table kit (id bigserial primary key, name text not null, pieces jsonb not null)",
     ),
+    db.step(
+      "create_lesson",
+      """
+        create table lesson (
+          id bigserial primary key,
+          title text not null,
+          kit_id bigint not null references kit);
+        create index lesson_by_kit on lesson (kit_id, id);
+        create table lesson_card (
+          lesson_id bigint not null references lesson on delete cascade,
+          position integer not null,
+          card_id bigint not null references card,
+          copies integer not null check (copies >= 1),
+          primary key (lesson_id, position));
+        create index lesson_card_by_card on lesson_card (card_id, lesson_id)
+        """,
+    ),
   ]
 }

@@ -44,5 +44,10 @@ fn replace_kit(author: Author, edit tx: Tx, id: Int, new: NewKit) -> Kit {
 }
 
 fn delete_kit(author: Author, edit tx: Tx, id: Int) {
+  if tx.one<Int>("select id from {access.editable_lessons(author)} where kit_id = {id} limit 1")
+      is some(lesson) {
+    fail error.conflict("lesson {lesson} uses this kit", "in_use")
+  }
+
   tx.must_change("delete from {access.editable_kits(author)} where id = {id}")
 }

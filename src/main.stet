@@ -13,6 +13,7 @@ import server/verbs { Verbs }
 import ./access { Role }
 import ./accounts
 import ./database
+import ./lessons
 import ./kits
 import ./cards
 import ./pieces
@@ -21,6 +22,7 @@ fn add_routes(edit router: http.Router<Text>) {
   accounts.add_routes(edit router)
   cards.add_routes(edit router)
   kits.add_routes(edit router)
+  lessons.add_routes(edit router)
   router.read("GET /pieces", (_: http.SignedIn<Text>) => pieces.catalog())
   router.health("/healthz", () => true)
 }

@@ -260,3 +260,53 @@ test "a kit counts each known piece once" {
     }
   })
 }
+
+// ## Lessons
+
+fn add_kit(body: Str) -> Int { admin().post("/kits", body).int_at("id") }
+
+// Each pair is a card and its number of copies.
+fn lesson(kit_id: Int, cards: [(Int, Int)], title: Str = "A lesson") -> Text {
+  entries =
+    cards.map(((card, copies)) => json.object().put("card", card).put("copies", copies).finish())
+  "\{\"title\":\"{title}\",\"kit\":{kit_id},\"cards\":[{entries.join(",")}]}"
+}
+
+test "a lesson shows what it needs and what its kit lacks, as its cards change" {
+  with_server(() => {
+    (gas, liquid) = (add_card(admin(), methane), add_card(admin(), water))
+    added = admin().post("/lessons", lesson(add_kit(kit(2, 9)), [(liquid, 1), (gas, 2)]))
+    expect added.json_at("cards") == `[{"card":2,"copies":1},{"card":1,"copies":2}]`
+    expect added.json_at("needs") == `{"hydrogen":10,"carbon":2,"oxygen":1}`
+    expect added.json_at("missing") == `{"hydrogen":1,"oxygen":1}`
+
+    expect edit_card(admin(), liquid, methane).status() == 200
+    expect admin().get("/lessons/1").json_at("missing") == `{"hydrogen":3,"carbon":1}`
+
+    // A card that's listed twice is built twice.
+    replaced = admin().put("/lessons/1", lesson(1, [(gas, 1), (gas, 1)]))
+    expect replaced.json_at("needs") == `{"hydrogen":8,"carbon":2}`
+      and replaced.json_at("missing") == "\{}"
+    expect admin().put("/lessons/2", lesson(1, [(gas, 1)])).status() == 404
+  })
+}
+
+test "a lesson's cards and kit have to exist, for as long as it does" {
+  with_server(() => {
+    (card, kit_id) = (add_card(admin(), methane), add_kit(kit(1, 4)))
+    expect is_refused(admin().post("/lessons", lesson(9, [(card, 1)])), 422, "no_such_kit")
+    expect is_refused(
+      admin().post("/lessons", lesson(kit_id, [(card, 1), (9, 1)])),
+      422,
+      "no_such_card",
+    )
+    expect admin().post("/lessons", lesson(kit_id, [(card, 0)])).status() == 400
+    expect admin().post("/lessons", lesson(kit_id, [])).status() == 400
+    expect admin().post("/lessons", lesson(kit_id, [(card, 1)])).status() == 201
+
+    for path in ["/cards/1", "/kits/1"] { expect is_refused(admin().delete(path), 409, "in_use") }
+    for path in ["/lessons/1", "/cards/1", "/kits/1"] {
+      expect admin().delete(path).status() == 204
+    }
+  })
+}

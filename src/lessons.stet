@@ -1,0 +1,99 @@
+// The routes for lessons. A lesson is written for one of the maker's kits, and builds some cards.
+import error
+import json { Json }
+import sql { Row }
+import server/db { Page, Tx }
+import server/http { Created }
+import server/row
+import server/row_ids { Id }
+import server/verbs { Verbs }
+import ./access { Author, Lessons }
+import ./inputs { Name, Paging }
+import ./pieces { Counts, Piece }
+import ./plans { Entry }
+import ./supply
+
+pub fn add_routes(edit router: http.Router<Text>) {
+  router.read("GET /lessons", list_lessons)
+  router.query("GET /lessons/:id", show_lesson)
+  router.change("POST /lessons", add_lesson)
+  router.change("PUT /lessons/:id", replace_lesson)
+  router.change("DELETE /lessons/:id", delete_lesson)
+}
+
+data Summary is Json { id: Id<Lessons>, title: Text, kit: Int }
+Summary is Row { kit as "kit_id" }
+
+// `missing` is what the lesson's own kit lacks.
+data Lesson is Json {
+  id: Id<Lessons>,
+  title: Text,
+  kit: Int,
+  cards: List<Entry>,
+  needs: Map<Piece, Int>,
+  missing: Map<Piece, Int>,
+}
+
+type Entries = List<Entry> where 1 <= it.size <= 100, "must list 1 to 100 cards"
+data NewLesson is Json { title: Name, kit: Int, cards: Entries }
+
+fn list_lessons(author: Author, paging: Paging) -> Page<Summary> {
+  db.page<Summary>(access.editable_lessons(author), "id", paging.page())
+}
+
+fn show_lesson(author: Author, edit tx: Tx, id: Int) -> Lesson {
+  load_lesson(edit tx, access.editable_lessons(author).read_only(), id)
+}
+
+fn add_lesson(author: Author, edit tx: Tx, new: NewLesson) -> Created<Lesson> {
+  check_references(edit tx, new)
+  lessons = access.editable_lessons(author)
+  id = row.required(
+    tx.execute_one<Int>(
+      "insert into {lessons} (title, kit_id) values ({new.title}, {new.kit}) returning id"
+    )
+  )
+  plans.save(author, edit tx, id, new.cards)
+  Created(load_lesson(edit tx, lessons.read_only(), id))
+}
+
+fn replace_lesson(author: Author, edit tx: Tx, id: Int, new: NewLesson) -> Lesson {
+  check_references(edit tx, new)
+  lessons = access.editable_lessons(author)
+  tx.must_change("update {lessons} set title = {new.title}, kit_id = {new.kit} where id = {id}")
+  plans.save(author, edit tx, id, new.cards)
+  load_lesson(edit tx, lessons.read_only(), id)
+}
+
+fn delete_lesson(author: Author, edit tx: Tx, id: Int) {
+  tx.must_change("delete from {access.editable_lessons(author)} where id = {id}")
+}
+
+// The foreign keys would refuse these too, but wouldn't say which id is wrong.
+fn check_references(edit tx: Tx, new: NewLesson) {
+  if tx.one<Int>("select id from {access.kits()} where id = {new.kit}") is none {
+    fail error.new(422, "there is no kit {new.kit}", "no_such_kit")
+  }
+
+  wanted = new.cards.map(entry => entry.card)
+  found = tx.all<Int>("select id from {access.cards()} where id = any({wanted})")
+  if wanted.first_where(id => not found.has(id)) is some(id) {
+    fail error.new(422, "there is no card {id}", "no_such_card")
+  }
+}
+
+fn load_lesson(edit tx: Tx, among: sql.Rows<Lessons>, id: Int) -> Lesson {
+  summary = error.found(tx.find<Summary>(among, id))
+  kit = row.required(
+    tx.one<json.AsText<Counts>>("select pieces from {access.kits()} where id = {summary.kit}")
+  )
+  plan = plans.load_all(edit tx, [id])[id]
+  Lesson {
+    id: summary.id,
+    title: summary.title,
+    kit: summary.kit,
+    cards: plan.entries,
+    needs: supply.needs(plan.builds),
+    missing: supply.missing(plan.builds, kit.value),
+  }
+}
