@@ -111,6 +111,13 @@ LessonCards is tables.Shared { name = "lesson_card" }
 // These are every lesson's. Look them up only by the ids of lessons that the caller may see.
 pub fn lesson_cards() -> sql.Rows<LessonCards> { LessonCards.rows().read_only() }
 
+pub fn published_lessons() -> sql.Rows<Lessons> { Lessons.rows().where("is_published").read_only() }
+
+// Only authors see drafts.
+pub fn visible_lessons(user: http.SignedIn<Text>) -> sql.Rows<Lessons> {
+  if user.role >= Int(Role.author) { Lessons.rows().read_only() } else { published_lessons() }
+}
+
 pub fn editable_lessons(_: Author) -> sql.Writable<Lessons, sql.Everyone> { Lessons.rows() }
 
 pub fn editable_lesson_cards(_: Author) -> sql.Writable<LessonCards, sql.Everyone> {

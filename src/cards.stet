@@ -14,6 +14,7 @@ import ./inputs { Name, Paging }
 import ./molecule { Flaw, Molecule, Order }
 import ./molecule_rows
 import ./pieces { Counts }
+import ./published
 
 pub fn add_routes(edit router: http.Router<Text>) {
   router.read("GET /cards", list_cards)
@@ -93,6 +94,7 @@ fn edit_card(author: Author, edit tx: Tx, id: Int, change: CardEdit) -> Card {
   }
 
   tx.save(access.editable_cards(author), before, after)
+  published.check_lessons_of_card(edit tx, id)
   load_card(edit tx, id)
 }
 

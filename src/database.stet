@@ -1,5 +1,6 @@
 // The tables, and the rules that the database itself enforces.
 import server/db
+import server/db_rules
 import server/idempotency_sql
 
 pub type Migrations {}
@@ -67,6 +68,37 @@ pub Migrations is db.Schema {
           copies integer not null check (copies >= 1),
           primary key (lesson_id, position));
         create index lesson_card_by_card on lesson_card (card_id, lesson_id)
+        """,
+    ),
+    db.step(
+      "publish_lessons",
+      "alter table lesson add is_published boolean not null default false",
+    ),
+    db_rules.always(
+      "card_counts_its_atoms",
+      "card",
+      """
+        pieces = (
+          select jsonb_object_agg(counts.piece, counts.count)
+          from (
+            select atom.piece, count(*) from atom where atom.card_id = card.id group by atom.piece
+          ) counts)
+        """,
+    ),
+    db_rules.always(
+      "published_lesson_fits_kit",
+      "lesson",
+      """
+        not is_published or not exists (
+          select 1
+          from lesson_card
+            join card on card.id = lesson_card.card_id
+            join kit on kit.id = lesson.kit_id
+            cross join jsonb_each_text(card.pieces) need
+          where lesson_card.lesson_id = lesson.id
+          group by kit.id, need.key
+          having sum(lesson_card.copies * need.value::bigint)
+            > coalesce((kit.pieces ->> need.key)::bigint, 0))
         """,
     ),
   ]

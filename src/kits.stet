@@ -10,6 +10,7 @@ import server/verbs { Verbs }
 import ./access { Author, Kits }
 import ./inputs { NewKit, Paging }
 import ./pieces { Counts }
+import ./published
 
 pub fn add_routes(edit router: http.Router<Text>) {
   router.read("GET /kits", list_kits)
@@ -37,10 +38,12 @@ fn add_kit(author: Author, edit tx: Tx, new: NewKit) -> Created<Kit> {
 }
 
 fn replace_kit(author: Author, edit tx: Tx, id: Int, new: NewKit) -> Kit {
-  error.found(tx.execute_one<Kit>("""
+  kit = error.found(tx.execute_one<Kit>("""
     update {access.editable_kits(author)} set name = {new.name}, pieces = {json.AsText(new.pieces)}
     where id = {id} returning *
     """))
+  published.check_lessons_of_kit(edit tx, id)
+  kit
 }
 
 fn delete_kit(author: Author, edit tx: Tx, id: Int) {

@@ -3,7 +3,7 @@ import error
 import json { Json }
 import sql { Row }
 import server/db { Page, Tx }
-import server/http { Created }
+import server/http { Created, SignedIn }
 import server/row
 import server/row_ids { Id }
 import server/verbs { Verbs }
@@ -11,6 +11,7 @@ import ./access { Author, Lessons }
 import ./inputs { Name, Paging }
 import ./pieces { Counts, Piece }
 import ./plans { Entry }
+import ./published
 import ./supply
 
 pub fn add_routes(edit router: http.Router<Text>) {
@@ -19,16 +20,19 @@ pub fn add_routes(edit router: http.Router<Text>) {
   router.change("POST /lessons", add_lesson)
   router.change("PUT /lessons/:id", replace_lesson)
   router.change("DELETE /lessons/:id", delete_lesson)
+  router.change("POST /lessons/:id/publish", publish)
+  router.change("POST /lessons/:id/withdraw", withdraw)
 }
 
-data Summary is Json { id: Id<Lessons>, title: Text, kit: Int }
+data Summary is Json { id: Id<Lessons>, title: Text, kit: Int, is_published: Bool }
 Summary is Row { kit as "kit_id" }
 
-// `missing` is what the lesson's own kit lacks.
+// `missing` is what the lesson's own kit lacks, which only a draft's can.
 data Lesson is Json {
   id: Id<Lessons>,
   title: Text,
   kit: Int,
+  is_published: Bool,
   cards: List<Entry>,
   needs: Map<Piece, Int>,
   missing: Map<Piece, Int>,
@@ -37,12 +41,12 @@ data Lesson is Json {
 type Entries = List<Entry> where 1 <= it.size <= 100, "must list 1 to 100 cards"
 data NewLesson is Json { title: Name, kit: Int, cards: Entries }
 
-fn list_lessons(author: Author, paging: Paging) -> Page<Summary> {
-  db.page<Summary>(access.editable_lessons(author), "id", paging.page())
+fn list_lessons(user: SignedIn<Text>, paging: Paging) -> Page<Summary> {
+  db.page<Summary>(access.visible_lessons(user), "id", paging.page())
 }
 
-fn show_lesson(author: Author, edit tx: Tx, id: Int) -> Lesson {
-  load_lesson(edit tx, access.editable_lessons(author).read_only(), id)
+fn show_lesson(user: SignedIn<Text>, edit tx: Tx, id: Int) -> Lesson {
+  load_lesson(edit tx, access.visible_lessons(user), id)
 }
 
 fn add_lesson(author: Author, edit tx: Tx, new: NewLesson) -> Created<Lesson> {
@@ -62,6 +66,20 @@ fn replace_lesson(author: Author, edit tx: Tx, id: Int, new: NewLesson) -> Lesso
   lessons = access.editable_lessons(author)
   tx.must_change("update {lessons} set title = {new.title}, kit_id = {new.kit} where id = {id}")
   plans.save(author, edit tx, id, new.cards)
+  published.check_lesson(edit tx, id)
+  load_lesson(edit tx, lessons.read_only(), id)
+}
+
+fn publish(author: Author, edit tx: Tx, id: Int) -> Lesson {
+  lessons = access.editable_lessons(author)
+  tx.must_change("update {lessons} set is_published = true where id = {id}")
+  published.check_lesson(edit tx, id)
+  load_lesson(edit tx, lessons.read_only(), id)
+}
+
+fn withdraw(author: Author, edit tx: Tx, id: Int) -> Lesson {
+  lessons = access.editable_lessons(author)
+  tx.must_change("update {lessons} set is_published = false where id = {id}")
   load_lesson(edit tx, lessons.read_only(), id)
 }
 
@@ -92,6 +110,7 @@ fn load_lesson(edit tx: Tx, among: sql.Rows<Lessons>, id: Int) -> Lesson {
     id: summary.id,
     title: summary.title,
     kit: summary.kit,
+    is_published: summary.is_published,
     cards: plan.entries,
     needs: supply.needs(plan.builds),
     missing: supply.missing(plan.builds, kit.value),

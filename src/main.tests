@@ -310,3 +310,111 @@ test "a lesson's cards and kit have to exist, for as long as it does" {
     }
   })
 }
+
+// ## Publishing
+
+fn publish(id: Int) -> Reply { admin().post("/lessons/{id}/publish", "") }
+
+fn add_published(kit_id: Int, cards: [(Int, Int)]) -> Int {
+  publish(admin().post("/lessons", lesson(kit_id, cards)).int_at("id")).int_at("id")
+}
+
+fn doubled(card: Int) -> Text { join(atom_of(card, 1), atom_of(card, 1)) }
+
+test "a lesson is published only if its kit is enough, and teachers see it only then" {
+  with_server(() => {
+    tom = add_account("tom", "teacher")
+    _ = admin().post("/lessons", lesson(add_kit(kit(2, 7)), [(add_card(admin(), methane), 2)]))
+    expect is_refused(publish(1), 409, "kit_too_small")
+    expect tom.get("/lessons/1").status() == 404 and tom.get("/lessons").int_at("items.size") == 0
+
+    expect admin().put("/kits/1", kit(2, 8)).status() == 200 and publish(1).status() == 200
+    expect tom.get("/lessons/1").status() == 200 and tom.get("/lessons").int_at("items.size") == 1
+    expect admin().post("/lessons/1/withdraw", "").status() == 200
+    expect tom.get("/lessons/1").status() == 404 and publish(2).status() == 404
+  })
+}
+
+test "no edit to a card, a kit or a lesson leaves a published lesson short" {
+  with_server(() => {
+    (card, small) = (add_card(admin(), methane), add_kit(kit(0, 0)))
+    _ = add_published(add_kit(kit(9, 99, oxygen: 9)), [(card, 1)])
+    tight = add_kit(kit(4, 11))
+    id = add_published(tight, [(card, 2)])
+    paths = [copy "/cards/{card}", "/kits/{tight}", "/lessons/{id}"]
+    before = paths.map(path => admin().get(path).body)
+
+    refusal = edit_card(admin(), card, doubled(card))
+    expect refusal.text_at("error")
+      == "published lesson 2 would need 1 more hydrogen than its kit contains"
+    for reply in [
+      refusal,
+      edit_card(admin(), card, water),
+      admin().put("/kits/{tight}", kit(4, 7)),
+      admin().put("/lessons/{id}", lesson(tight, [(card, 3)])),
+      admin().put("/lessons/{id}", lesson(small, [(card, 2)])),
+    ] {
+      expect is_refused(reply, 409, "kit_too_small")
+    }
+
+    expect paths.map(path => admin().get(path).body) == before
+    expect admin().put("/kits/{tight}", kit(4, 12)).status() == 200
+    expect edit_card(admin(), card, doubled(card)).status() == 200
+  })
+}
+
+test "a cut is refused if its new hydrogens aren't in the kit" {
+  with_server(() => {
+    card = add_card(admin(), water.replace("hydrogen", "chlorine"))
+    _ = add_published(add_kit(`{"name":"A kit","pieces":{"oxygen":1,"chlorine":2}}`), [(card, 1)])
+    expect is_refused(edit_card(admin(), card, cut(card, 1, 2)), 409, "kit_too_small")
+  })
+}
+
+test "of several changes at once that each fit alone, only one is saved" {
+  with_server(() => {
+    (one, two, kit_id) =
+      (add_card(admin(), methane), add_card(admin(), methane), add_kit(kit(3, 12)))
+    id = add_published(kit_id, [(one, 1), (two, 1)])
+    statuses = tasks.map_index(3, i => match i {
+      0 => edit_card(admin(), one, doubled(one)).status()
+      1 => edit_card(admin(), two, doubled(two)).status()
+      else => admin().put("/kits/{kit_id}", kit(2, 8)).status()
+    })
+
+    expect statuses.sorted() == [200, 409, 409]
+    expect admin().get("/lessons/{id}").json_at("missing") == "\{}"
+  })
+}
+
+test "a lesson isn't published while its card grows" {
+  with_server(() => {
+    card = add_card(admin(), methane)
+    _ = admin().post("/lessons", lesson(add_kit(kit(1, 4)), [(card, 1)]))
+    replies = tasks.map_index(2, i => if i == 0 {
+      publish(1)
+    } else {
+      edit_card(admin(), card, doubled(card))
+    })
+
+    expect replies.map(reply => reply.status()).sorted() == [200, 409]
+  })
+}
+
+test "the database refuses a bad write that goes around the routes" {
+  with_server(() => {
+    _ = add_published(add_kit(kit(1, 4)), [(add_card(admin(), methane), 1)])
+    _ = add_card(admin(), water)
+    with db.Pool = db.new_pool(), db.Db = test_db.of_scene() {
+      db.transaction(tx => tx.execute("update kit set name = 'Renamed'"))
+      expect db.transaction(tx => tx.execute("update kit set pieces = pieces - 'carbon'")) fails _
+      expect db.transaction(tx => tx.execute("update lesson_card set copies = 2")) fails _
+      expect db.transaction(tx => tx.execute("update lesson_card set card_id = 2")) fails _
+      expect db.transaction(
+        tx => tx.execute("update atom set piece = 'iodine' where number = 2")
+      ) fails _
+      expect db.transaction(tx => tx.execute("insert into bond values (2, 1, 5, 1)")) fails _
+      expect db.transaction(tx => tx.execute("update atom set step = null")) fails _
+    }
+  })
+}
