@@ -123,3 +123,19 @@ pub fn editable_lessons(_: Author) -> sql.Writable<Lessons, sql.Everyone> { Less
 pub fn editable_lesson_cards(_: Author) -> sql.Writable<LessonCards, sql.Everyone> {
   LessonCards.rows()
 }
+
+pub type TeacherKits {}
+
+TeacherKits is tables.OfMember {
+  name = "teacher_kit"
+  member_column = "owner_id"
+}
+
+pub TeacherKits is row_ids.Table {
+  Key = Int
+  fn column() -> row_ids.Column { TeacherKits.whole().ids_in("id") }
+}
+
+pub fn own_kits(teacher: http.SignedIn<Text>) -> sql.Writable<TeacherKits> {
+  TeacherKits.writable(teacher.owner())
+}

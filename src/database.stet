@@ -101,5 +101,16 @@ pub Migrations is db.Schema {
             > coalesce((kit.pieces ->> need.key)::bigint, 0))
         """,
     ),
+    db.step(
+      "create_teacher_kit",
+      """
+        create table teacher_kit (
+          id bigserial primary key,
+          owner_id bigint not null references account,
+          name text not null,
+          pieces jsonb not null);
+        create index teacher_kit_by_owner on teacher_kit (owner_id, id)
+        """,
+    ),
   ]
 }

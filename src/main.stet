@@ -13,6 +13,7 @@ import server/verbs { Verbs }
 import ./access { Role }
 import ./accounts
 import ./database
+import ./my_kits
 import ./lessons
 import ./kits
 import ./cards
@@ -23,6 +24,7 @@ fn add_routes(edit router: http.Router<Text>) {
   cards.add_routes(edit router)
   kits.add_routes(edit router)
   lessons.add_routes(edit router)
+  my_kits.add_routes(edit router)
   router.read("GET /pieces", (_: http.SignedIn<Text>) => pieces.catalog())
   router.health("/healthz", () => true)
 }

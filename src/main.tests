@@ -1,6 +1,7 @@
 // These tests run the real server beside an empty database, on a simulated network and clock.
 import json
 import keys { FakeKeys }
+import sql
 import tasks
 import server/db { Schema }
 import server/scenarios { Reply, TestClient, anonymous, as_user, kill, start }
@@ -416,5 +417,66 @@ test "the database refuses a bad write that goes around the routes" {
       expect db.transaction(tx => tx.execute("insert into bond values (2, 1, 5, 1)")) fails _
       expect db.transaction(tx => tx.execute("update atom set step = null")) fails _
     }
+  })
+}
+
+// ## Teachers' kits
+
+// Returns the ids of the lessons on this page that the kit can build.
+fn buildable(page: Reply) -> List<Int> {
+  List
+    .filled_by(page.int_at("items.size"), i => i)
+    .filter(i => page.json_at("items.{i}.can_build") == "true")
+    .map(i => page.int_at("items.{i}.lesson"))
+}
+
+test "a teacher learns which lessons their kit can still build after a card changes" {
+  with_server(() => {
+    tom = add_account("tom", "teacher")
+    (gas, liquid, kit_id) =
+      (add_card(admin(), methane), add_card(admin(), water), add_kit(kit(9, 30, oxygen: 9)))
+    for cards in [[(gas, 1)], [(liquid, 2)], [(gas, 2)]] { _ = add_published(kit_id, cards) }
+    _ = admin().post("/lessons", lesson(kit_id, [(gas, 1)], title: "A draft"))
+    expect tom.post("/my-kits", kit(2, 8, oxygen: 2)).status() == 201
+    expect buildable(tom.get("/my-kits/1/lessons")) == [1, 2, 3]
+
+    expect edit_card(admin(), gas, doubled(gas)).status() == 200
+    expect buildable(tom.get("/my-kits/1/lessons")) == [1, 2]
+
+    first = tom.get("/my-kits/1/lessons?card={gas}&limit=1")
+    rest = tom.get("/my-kits/1/lessons?card={gas}&after={first.text_at("next")}")
+    expect buildable(first) == [1]
+    expect rest.json_at("items")
+      == `[{"lesson":3,"title":"A lesson","can_build":false,"missing":{"hydrogen":4,"carbon":2}}]`
+
+    // An oxygen is lost, and more carbon and hydrogen are bought.
+    expect tom.put("/my-kits/1", kit(4, 12, oxygen: 1)).status() == 200
+    expect buildable(tom.get("/my-kits/1/lessons")) == [1, 3]
+  })
+}
+
+test "a teacher's kit is hidden from other teachers, authors and admins" {
+  with_server(() => {
+    tom = add_account("tom", "teacher")
+    added = tom.post("/my-kits", kit(1, 4))
+    for other in [add_account("una", "teacher"), add_account("ann", "author"), admin()] {
+      expect other.get("/my-kits").int_at("items.size") == 0
+      expect other.get("/my-kits/1").status() == 404
+        and other.get("/my-kits/1/lessons").status() == 404
+      expect other.put("/my-kits/1", kit(0, 0)).status() == 404
+        and other.delete("/my-kits/1").status() == 404
+    }
+
+    expect tom.get("/my-kits/1").body == added.body
+    expect tom.delete("/my-kits/1").status() == 204 and tom.get("/my-kits/1").status() == 404
+  })
+}
+
+test "two requests at once can't take an account past its quota of kits" {
+  nearly_full: Sql = "insert into teacher_kit (owner_id, name, pieces) select 1, 'A kit', jsonb_build_object() from generate_series(1, 199)"
+  test_db.run(main, database.Migrations.steps, inserts: [nearly_full], () => {
+    expect tasks.map_index(2, _ => admin().post("/my-kits", kit(1, 4)).status()).sorted()
+      == [201, 409]
+    expect add_account("tom", "teacher").post("/my-kits", kit(1, 4)).status() == 201
   })
 }

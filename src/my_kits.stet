@@ -1,0 +1,96 @@
+// The routes for a teacher's own kits, which may have lost or gained pieces since they were sold.
+// They never hold up an author's edit.
+import error
+import json { Json }
+import sql { Row }
+import server/db { Page, Tx }
+import server/http { Created, SignedIn }
+import server/row
+import server/row_ids { Id }
+import server/verbs { Verbs }
+import ./access { TeacherKits }
+import ./inputs { NewKit, Paging }
+import ./pieces { Counts, Piece }
+import ./plans
+import ./published
+import ./supply
+
+pub fn add_routes(edit router: http.Router<Text>) {
+  router.read("GET /my-kits", list_kits)
+  router.query("GET /my-kits/:id", show_kit)
+  router.change("POST /my-kits", add_kit)
+  router.change("PUT /my-kits/:id", replace_kit)
+  router.change("DELETE /my-kits/:id", delete_kit)
+  router.query("GET /my-kits/:id/lessons", check_lessons)
+}
+
+const max_kits = 200
+
+data Kit is Json, Row { id: Id<TeacherKits>, name: Text, pieces: json.AsText<Counts> }
+
+fn list_kits(teacher: SignedIn<Text>, paging: Paging) -> Page<Kit> {
+  db.page<Kit>(access.own_kits(teacher), "id", paging.page())
+}
+
+// Someone else's kit gets 404, as if it didn't exist.
+fn show_kit(teacher: SignedIn<Text>, edit tx: Tx, id: Int) -> Kit {
+  error.found(tx.find<Kit>(access.own_kits(teacher), id))
+}
+
+fn add_kit(teacher: SignedIn<Text>, edit tx: Tx, new: NewKit) -> Created<Kit> {
+  kits = access.own_kits(teacher)
+  if row.required(tx.one<Int>("select count(*) from {kits}")) >= max_kits {
+    fail error.conflict("an account can't have more than {max_kits} kits", "too_many_kits")
+  }
+
+  Created(
+    row.required(
+      tx.execute_one<Kit>(
+        "insert into {kits} (name, pieces) values ({new.name}, {json.AsText(new.pieces)}) returning *"
+      )
+    )
+  )
+}
+
+fn replace_kit(teacher: SignedIn<Text>, edit tx: Tx, id: Int, new: NewKit) -> Kit {
+  error.found(tx.execute_one<Kit>("""
+    update {access.own_kits(teacher)} set name = {new.name}, pieces = {json.AsText(new.pieces)}
+    where id = {id} returning *
+    """))
+}
+
+fn delete_kit(teacher: SignedIn<Text>, edit tx: Tx, id: Int) {
+  tx.must_change("delete from {access.own_kits(teacher)} where id = {id}")
+}
+
+// `card` narrows the answer to the lessons that a change to that card affects.
+data Filter is http.Query { card: Int? = none }
+
+data Lesson is Row { id: Int, title: Text }
+data Verdict is Json { lesson: Int, title: Text, can_build: Bool, missing: Map<Piece, Int> }
+
+// Says of each published lesson whether this kit can build it, whichever kit it was written for.
+fn check_lessons(
+  teacher: SignedIn<Text>,
+  edit tx: Tx,
+  id: Int,
+  filter: Filter,
+  paging: Paging,
+) -> Page<Verdict> {
+  kit = show_kit(teacher, edit tx, id)
+  lessons = if filter.card is some(card) {
+    published.using_card(card)
+  } else {
+    access.published_lessons()
+  }
+
+  page = tx.page<Lesson>(lessons, "id", paging.page())
+  plan_of = plans.load_all(edit tx, page.items.map(lesson => lesson.id))
+
+  items = page.items.map(lesson => {
+    missing = supply.missing(plan_of[lesson.id].builds, kit.pieces.value)
+    Verdict { lesson: lesson.id, title: lesson.title, can_build: missing.is_empty(), missing }
+  })
+
+  Page { items, next: page.next }
+}
