@@ -18,11 +18,11 @@ import ./published
 
 pub fn add_routes(edit router: http.Router<Text>) {
   router.read("GET /cards", list_cards)
-  router.query("GET /cards/:id", show_card)
   router.change("DELETE /cards/:id", delete_card)
 
-  // This is room for the largest drawing, even if it's indented.
-  router.with(http.Options { max_body: 1 << 20 }, group => {
+  // These leave room for the largest drawing, even if it's indented or the machine is slow.
+  router.with(http.Options { max_body: 1 << 20, cpu: 2s }, group => {
+    group.query("GET /cards/:id", show_card)
     group.change("POST /cards", add_card)
     group.change("PATCH /cards/:id", edit_card)
   })

@@ -3,7 +3,9 @@ import json
 import keys { FakeKeys }
 import sql
 import tasks
+import server/access_test { Customer }
 import server/db { Schema }
+import server/request_search
 import server/scenarios { Reply, TestClient, anonymous, as_user, kill, start }
 import server/test_db
 
@@ -45,6 +47,7 @@ test "only an admin hands out tokens, and a new token ends the last one" {
   with_server(() => {
     ann = add_account("ann", "author")
     expect ann.post("/accounts/2/token", "").status() == 403
+    expect ann.post("/accounts", `{"name":"bo","role":"admin"}`).status() == 403
     expect admin().post("/accounts/3/token", "").status() == 404
     expect admin().post("/accounts/2/token", "").status() == 201
     expect ann.post("/accounts/2/token", "").status() == 401
@@ -478,5 +481,65 @@ test "two requests at once can't take an account past its quota of kits" {
     expect tasks.map_index(2, _ => admin().post("/my-kits", kit(1, 4)).status()).sorted()
       == [201, 409]
     expect add_account("tom", "teacher").post("/my-kits", kit(1, 4)).status() == 201
+  })
+}
+
+// ## Every route
+// These find the routes by themselves, including any that are added later.
+
+// Makes the maker's cards, kits and lessons, which all teachers share.
+fn stock_catalog() {
+  (card, kit_id) = (add_card(admin(), methane), add_kit(kit(2, 6)))
+  for _ in 0..2 { _ = add_published(kit_id, [(card, 1)]) }
+  _ = add_card(admin(), doubled(card))
+  _ = edit_card(admin(), card, doubled(card))
+  _ = add_card(admin(), cut(card, 1, 5, revision: 2))
+}
+
+fn with_catalog(scene: fn()) {
+  with_server(() => {
+    stock_catalog()
+    scene()
+  })
+}
+
+fn set_up_teacher(name: Str) -> Customer {
+  (teacher, author) = (add_account(name, "teacher"), add_account("author", "author"))
+  (card, spare) = (add_card(author, methane), add_card(author, water))
+  _ = edit_card(author, card, water)
+  _ = author.delete("/cards/{spare}")
+  draft = author.post("/lessons", lesson(1, [(card, 1)])).int_at("id")
+  _ = author.put("/lessons/{draft}", lesson(1, [(card, 1), (1, 1)]))
+
+  own = teacher.post("/my-kits", kit(2, 6, name: name)).int_at("id")
+  _ = teacher.post("/my-kits", kit(1, 4, name: name))
+  _ = teacher.put("/my-kits/{own}", kit(2, 7, name: name))
+  for path in [copy "/my-kits", "/my-kits/{own}/lessons"] {
+    _ = teacher.get("{path}?after={teacher.get("{path}?limit=1").text_at("next")}")
+  }
+
+  Customer {
+    people: [teacher],
+    staff: [admin(), author],
+    refused: [(teacher, "POST PUT PATCH DELETE /* except /my-kits/*")],
+  }
+}
+
+test "teachers are kept apart, and change nothing of the maker's" {
+  set_time_limit(5m)
+  access_test.run(with_catalog, set_up_teacher, [
+    :shared("/cards/*"),
+    :shared("/kits/*"),
+    :shared("/lessons/*"),
+    :shared_input("GET /my-kits/:id/lessons", "card"),
+    :untested("/accounts/*"),  // Only an admin can call these, and the first two tests cover them.
+  ])
+}
+
+test "no run of requests breaks a rule or gets a 500" (seed: request_search.Seed) {
+  set_time_limit(5m)
+  request_search.run(with_server, seed, requests: 300, name => {
+    stock_catalog()  // The search starts from the requests that it sees here.
+    set_up_teacher(name)
   })
 }

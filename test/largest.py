@@ -1,0 +1,128 @@
+#!/usr/bin/env python3
+"""Sends the built server the largest cards and lessons that it allows, and prints how long each takes."""
+import json
+import os
+import subprocess
+import time
+import urllib.error
+import urllib.request
+
+TOKEN = "the-admin-token-for-this-script"
+MAX_ATOMS, MAX_CARDS, MAX_COPIES, PAGE = 2000, 100, 1000, 100
+
+
+def call(method, path, body=None, status=200, label=None):
+    request = urllib.request.Request(
+        os.environ["URL"] + path,
+        method=method,
+        data=None if body is None else json.dumps(body, indent=2).encode(),
+        headers={"authorization": f"Bearer {TOKEN}", "content-type": "application/json"},
+    )
+    start = time.monotonic()
+    try:
+        reply = urllib.request.urlopen(request, timeout=60)
+    except urllib.error.HTTPError as refusal:
+        reply = refusal
+    text = reply.read()
+    assert reply.status == status, (method, path, reply.status, text[:300])
+    if label:
+        print(f"{time.monotonic() - start:6.2f} s  {label}")
+    return json.loads(text) if text else None
+
+
+def wait_until_up():
+    for _ in range(600):
+        try:
+            return urllib.request.urlopen(os.environ["URL"] + "/healthz", timeout=5)
+        except OSError:
+            time.sleep(0.1)
+    raise SystemExit("the server didn't start")
+
+
+def chain(piece, size, reach=1):
+    """A row of atoms with a step each, in which each is bonded to the next `reach` atoms."""
+    atoms = range(1, size + 1)
+    return {
+        "type": "draw",
+        "atoms": [piece] * size,
+        "bonds": [{"from": a, "to": b, "order": 1} for a in atoms for b in range(a + 1, min(a + reach, size) + 1)],
+        "steps": [[atom] for atom in atoms],
+    }
+
+
+def add_card(recipe, status=201, label=None):
+    return call("POST", "/cards", {"name": "A card", "molecule": recipe}, status, label)
+
+
+def join(first, first_atom, second, second_atom):
+    return {
+        "type": "join",
+        "first": {"card": first["id"], "revision": first["revision"], "atom": first_atom},
+        "second": {"card": second["id"], "revision": second["revision"], "atom": second_atom},
+    }
+
+
+def cut(card, keep, remove):
+    return {"type": "cut", "card": card["id"], "revision": card["revision"], "keep": keep, "remove": remove}
+
+
+def edit(card, recipe, status=200, label=None):
+    return call("PATCH", f"/cards/{card['id']}", {"revision": card["revision"], "molecule": recipe}, status, label)
+
+
+def largest_cards():
+    add_card(chain("carbon", MAX_ATOMS + 1), 400)
+    dense = add_card(chain("sulfur_6", MAX_ATOMS, reach=3), label="draw the most atoms, bonds and steps")
+    assert call("GET", f"/cards/{dense['id']}", label="read that card") == dense
+    edit(dense, chain("sulfur_6", MAX_ATOMS, reach=3), label="redraw it")
+    call("DELETE", f"/cards/{dense['id']}", status=204, label="delete it")
+
+    bare = add_card(chain("sulfur_6", MAX_ATOMS))
+    refusal = add_card(join(bare, 1, bare, 1), 422, "refuse the join that adds the most hydrogen")
+    assert refusal["code"] == "too_many_atoms"
+    rest = add_card(cut(bare, MAX_ATOMS, MAX_ATOMS - 1), label="cut all but one atom away")
+    assert rest["pieces"] == {"sulfur_6": 1, "hydrogen": 6}
+
+    half = add_card(chain("carbon", 333))
+    alkane = add_card(join(half, 333, half, 1), label="join two cards into one of the most atoms")
+    assert alkane["pieces"] == {"carbon": 666, "hydrogen": 1334}
+    assert sorted(sum(alkane["molecule"]["steps"], [])) == list(range(1, MAX_ATOMS + 1))
+
+
+def largest_lessons():
+    cards = [add_card(chain("carbon", 10)) for _ in range(MAX_CARDS)]
+    stock = {"name": "A kit", "pieces": {"carbon": 10 * MAX_CARDS * MAX_COPIES}}
+    kit = call("POST", "/kits", stock, 201)["id"]
+    plan = {"title": "A lesson", "kit": kit, "cards": [{"card": card["id"], "copies": MAX_COPIES} for card in cards]}
+
+    # This is one more than a page, and than the lessons that an edit checks at a time.
+    for _ in range(PAGE + 1):
+        last = call("POST", "/lessons", plan, 201)["id"]
+        call("POST", f"/lessons/{last}/publish")
+
+    call("PUT", f"/kits/{kit}", stock, label="edit a kit that all of the lessons use")
+    smaller = edit(cards[0], chain("carbon", 9), label="edit a card that they all use")
+
+    # Only the last lesson now has no carbon to spare.
+    plan["cards"][0]["card"] = cards[1]["id"]
+    plan["cards"][1:3] = [{"card": smaller["id"], "copies": MAX_COPIES}, {"card": add_card(chain("carbon", 11))["id"], "copies": MAX_COPIES}]
+    call("PUT", f"/lessons/{last}", plan, label="replace a lesson")
+    refusal = edit(smaller, chain("carbon", 10), 409, "refuse an edit for the last lesson's sake")
+    assert refusal["error"] == f"published lesson {last} would need 1000 more carbon than its kit contains"
+
+    own = call("POST", "/my-kits", {"name": "Mine", "pieces": {"carbon": 999_000}}, 201)["id"]
+    page = call("GET", f"/my-kits/{own}/lessons", label="check a page of lessons against a teacher's kit")
+    assert [item["can_build"] for item in page["items"]] == [True] * PAGE
+    [item] = call("GET", f"/my-kits/{own}/lessons?after={page['next']}")["items"]
+    assert item["lesson"] == last and item["missing"] == {"carbon": 1000}
+
+
+with open("server.log", "w") as log:
+    server = subprocess.Popen([os.environ["PROGRAM"]], env={**os.environ, "ADMIN_TOKEN": TOKEN}, stderr=log)
+    try:
+        wait_until_up()
+        largest_cards()
+        largest_lessons()
+    finally:
+        server.terminate()
+        server.wait()
