@@ -14,3 +14,17 @@
 5. A published lesson never needs more pieces than its kit contains.
 6. A teacher is told that their kit can build a lesson exactly when it can.
 7. Only authors change cards, kits and lessons, and nobody else sees or changes a teacher's own kits.
+
+## Other rules
+- A card is one connected molecule, with at most one bond between two atoms. A double or triple bond takes that many sockets at each end.
+- A join uses an atom's open sockets first, and then takes off its highest-numbered hydrogens. If that isn't enough, it's refused. So choose the atom that a hydrogen is on, and not the hydrogen.
+- A cut breaks one bond, so a bond in a ring can't be cut.
+- After a join or a cut, the atoms and steps that remain keep their order and are renumbered from 1, with the first card's before the second's. A new hydrogen is numbered last, and placed in the same step as the atom that it's on. A step that's left empty is dropped.
+- A step's instructions are written by the service, and authors can't add words to them. A step may take a piece that's only connected in a later one.
+- A card made by a join or a cut doesn't follow later edits to its sources. A lesson always uses its cards as they are now, and earlier revisions aren't kept.
+- Every edit to a card raises its revision, even a new name. A request that names any other revision than the current one is refused.
+- Any author may edit any card, kit or lesson. Teachers see every card as soon as it's saved.
+- "An edit" includes one to a kit or to a published lesson, and publishing. A draft may need more than its kit has, and a teacher's own kit never holds up an edit.
+- One piece never stands in for another, even of the same element. A card that a lesson lists twice is built twice.
+- A teacher's kit is compared with every published lesson, whichever kit it was written for. Not even an admin can list another account's kits.
+- The limits are 2,000 atoms on a card, 100 cards in a lesson, 1,000 copies of each, a million of a piece in a kit, 200 kits of one's own, and 200 characters in a name.
