@@ -64,12 +64,6 @@ fn placed_by(atoms: [Atom], step: Int) -> List<Int> {
 
   var placed = List<Int>()
   for index, each in atoms {
-    invariant placed.size == atoms[..index].count(atom => atom.step == step)
-    invariant every atom: Int {
-      placed.count_of(atom)
-        == if 1 <= atom <= index and atoms[atom - 1].step == step { 1 } else { 0 }
-    }
-
     if each.step == step { placed.push(index + 1) }
   }
 

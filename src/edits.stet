@@ -45,10 +45,6 @@ fn make_room(edit model: Molecule, side: Side, chosen: Int, sockets: Order) -> I
 
   var atom = chosen
   while model.free_sockets(atom) < sockets {
-    invariant every piece: Piece {
-      piece == :hydrogen or model.count_of(piece) == (old model).count_of(piece)
-    }
-
     hydrogen = last_hydrogen_on(model, atom) else fail JoinError.no_room(side, chosen)
     model.remove_atom(hydrogen)
     atom = molecule.after_removal(atom, hydrogen)

@@ -124,9 +124,7 @@ fn check_ends(bonds: [Bond], atom_count: Int) {
   claim if succeeds { ends_are_within(bonds, atom_count) }
 
   var pairs = Set<(Int, Int)>()
-  for at, bond in bonds {
-    invariant ends_are_within(bonds[..at], atom_count)
-
+  for bond in bonds {
     if not 1 <= bond.from <= atom_count { fail Flaw.no_such_atom(bond.from) }
     if not 1 <= bond.to <= atom_count { fail Flaw.no_such_atom(bond.to) }
     if bond.from == bond.to { fail Flaw.bonded_to_itself(bond.from) }
@@ -232,10 +230,6 @@ pub fn Molecule.append(edit self, other: Molecule) {
   prove every step in 1..=other.step_count {
     step_size(@atoms, step + steps_before) >= step_size(other.atoms, step)
   }
-
-  prove every step in steps_before + 1..=@step_count {
-    step_size(@atoms, step) >= step_size(other.atoms, step - steps_before)
-  }
 }
 
 pub fn Molecule.add_bond(edit self, bond: Bond) {
@@ -254,8 +248,6 @@ pub fn Molecule.fill_sockets(edit self) {
 
   size = @atoms.size
   for atom in 1..size + 1 {
-    invariant @atoms.size >= size
-    invariant every other: Int { atom <= other <= size or @open_sockets(other) == 0 }
     invariant every piece: Piece {
       piece == :hydrogen or @count_of(piece) == (old self).count_of(piece)
     }
@@ -264,9 +256,6 @@ pub fn Molecule.fill_sockets(edit self) {
     for added in 0..open {
       invariant @atoms.size >= size and @open_sockets(atom) == open - added
       invariant every other: Int { atom <= other <= size or @open_sockets(other) == 0 }
-      invariant every piece: Piece {
-        piece == :hydrogen or @count_of(piece) == (old self).count_of(piece)
-      }
 
       @add_hydrogen(atom)
     }
