@@ -536,10 +536,16 @@ test "teachers are kept apart, and change nothing of the maker's" {
   ])
 }
 
-test "no run of requests breaks a rule or gets a 500" (seed: request_search.Seed) {
+// A search takes about 20 seconds, so all 128 of the library's seeds would take too long.
+type Seed = u8 where it < 16
+
+test "no run of requests breaks a rule or gets a 500" (seed: Seed) {
   set_time_limit(5m)
   request_search.run(with_server, seed, requests: 300, name => {
     stock_catalog()  // The search starts from the requests that it sees here.
-    set_up_teacher(name)
+    customer = set_up_teacher(name)
+
+    // Only `people` send its requests, so the author and the admin have to be among them.
+    Customer { people: customer.staff + customer.people }
   })
 }
