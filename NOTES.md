@@ -27,4 +27,5 @@
 - "An edit" includes one to a kit or to a published lesson, and publishing. A draft may need more than its kit has, and a teacher's own kit never holds up an edit.
 - One piece never stands in for another, even of the same element. A card that a lesson lists twice is built twice.
 - A teacher's kit is compared with every published lesson, whichever kit it was written for. Not even an admin can list another account's kits.
+- A teacher's kit gets a random id of up to 15 digits, so that it says nothing about other people's kits. Kits that were given an id in sequence keep it. They're listed oldest first.
 - The limits are 2,000 atoms on a card, 100 cards in a lesson, 1,000 copies of each, a million of a piece in a kit, 200 kits of one's own, and 200 characters in a name.

@@ -33,11 +33,11 @@ api /cards/2 -X PATCH --json '{"revision": 1, "molecule": {"type": "join",
   "second": {"card": 1, "revision": 1, "atom": 1}}}'
 
 # A kit that has lost an oxygen can't build the lesson, until its card is cut down to water.
-api /my-kits --json '{"name": "Room 12", "pieces": {"oxygen": 3, "hydrogen": 4}}'
-api /my-kits/1/lessons
+own=$(api /my-kits --json '{"name": "Room 12", "pieces": {"oxygen": 3, "hydrogen": 4}}' | jq .id)
+api /my-kits/$own/lessons
 api /cards/2 -X PATCH --json '{"revision": 1, "molecule": {"type": "cut",
   "card": 2, "revision": 1, "keep": 1, "remove": 3}}'
-api '/my-kits/1/lessons?card=2'
+api "/my-kits/$own/lessons?card=2"
 
 # Give a teacher an account and a token.
 api /accounts --json '{"name": "Tom", "role": "teacher"}'

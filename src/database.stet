@@ -112,5 +112,17 @@ pub Migrations is db.Schema {
         create index teacher_kit_by_owner on teacher_kit (owner_id, id)
         """,
     ),
+
+    // Ids from a sequence would tell a teacher how many kits others have added. The first 12 digits
+    // of a UUID are all random, and 48 bits are few enough for JavaScript to read exactly.
+    db.step(
+      "random_teacher_kit_ids",
+      """
+        alter table teacher_kit
+          alter id set default
+            ('x' || translate(left(gen_random_uuid()::text, 13), '-', ''))::bit(48)::bigint,
+          add created_at timestamptz not null default now()
+        """,
+    ).ignorable(),
   ]
 }

@@ -8,6 +8,7 @@ import server/db { Schema }
 import server/request_search
 import server/scenarios { Reply, TestClient, anonymous, as_user, kill, start }
 import server/test_db
+import server/two_worlds
 
 with scenarios
 
@@ -18,6 +19,9 @@ with Keys, KeyChecks =
   FakeKeys.with_keys([("DATABASE_URL", "".bytes), ("ADMIN_TOKEN", admin_token.bytes)])
 
 fn with_server(scene: fn()) { test_db.run(main, database.Migrations.steps, scene) }
+
+// The migrations that the first release had. The server runs the rest as it starts.
+fn first_release() -> List<db.Step> { copy database.Migrations.steps[..10] }
 
 // ## Accounts
 
@@ -425,6 +429,10 @@ test "the database refuses a bad write that goes around the routes" {
 
 // ## Teachers' kits
 
+fn listed_ids(page: Reply) -> List<Int> {
+  List.filled_by(page.int_at("items.size"), i => page.int_at("items.{i}.id"))
+}
+
 // Returns the ids of the lessons on this page that the kit can build.
 fn buildable(page: Reply) -> List<Int> {
   List
@@ -440,21 +448,23 @@ test "a teacher learns which lessons their kit can still build after a card chan
       (add_card(admin(), methane), add_card(admin(), water), add_kit(kit(9, 30, oxygen: 9)))
     for cards in [[(gas, 1)], [(liquid, 2)], [(gas, 2)]] { _ = add_published(kit_id, cards) }
     _ = admin().post("/lessons", lesson(kit_id, [(gas, 1)], title: "A draft"))
-    expect tom.post("/my-kits", kit(2, 8, oxygen: 2)).status() == 201
-    expect buildable(tom.get("/my-kits/1/lessons")) == [1, 2, 3]
+    added = tom.post("/my-kits", kit(2, 8, oxygen: 2))
+    expect added.status() == 201
+    own = "/my-kits/{added.int_at("id")}"
+    expect buildable(tom.get("{own}/lessons")) == [1, 2, 3]
 
     expect edit_card(admin(), gas, doubled(gas)).status() == 200
-    expect buildable(tom.get("/my-kits/1/lessons")) == [1, 2]
+    expect buildable(tom.get("{own}/lessons")) == [1, 2]
 
-    first = tom.get("/my-kits/1/lessons?card={gas}&limit=1")
-    rest = tom.get("/my-kits/1/lessons?card={gas}&after={first.text_at("next")}")
+    first = tom.get("{own}/lessons?card={gas}&limit=1")
+    rest = tom.get("{own}/lessons?card={gas}&after={first.text_at("next")}")
     expect buildable(first) == [1]
     expect rest.json_at("items")
       == `[{"lesson":3,"title":"A lesson","can_build":false,"missing":{"hydrogen":4,"carbon":2}}]`
 
     // An oxygen is lost, and more carbon and hydrogen are bought.
-    expect tom.put("/my-kits/1", kit(4, 12, oxygen: 1)).status() == 200
-    expect buildable(tom.get("/my-kits/1/lessons")) == [1, 3]
+    expect tom.put(own, kit(4, 12, oxygen: 1)).status() == 200
+    expect buildable(tom.get("{own}/lessons")) == [1, 3]
   })
 }
 
@@ -462,16 +472,27 @@ test "a teacher's kit is hidden from other teachers, authors and admins" {
   with_server(() => {
     tom = add_account("tom", "teacher")
     added = tom.post("/my-kits", kit(1, 4))
+    own = "/my-kits/{added.int_at("id")}"
     for other in [add_account("una", "teacher"), add_account("ann", "author"), admin()] {
       expect other.get("/my-kits").int_at("items.size") == 0
-      expect other.get("/my-kits/1").status() == 404
-        and other.get("/my-kits/1/lessons").status() == 404
-      expect other.put("/my-kits/1", kit(0, 0)).status() == 404
-        and other.delete("/my-kits/1").status() == 404
+      expect other.get(own).status() == 404 and other.get("{own}/lessons").status() == 404
+      expect other.put(own, kit(0, 0)).status() == 404 and other.delete(own).status() == 404
     }
 
-    expect tom.get("/my-kits/1").body == added.body
-    expect tom.delete("/my-kits/1").status() == 204 and tom.get("/my-kits/1").status() == 404
+    expect tom.get(own).body == added.body
+    expect tom.delete(own).status() == 204 and tom.get(own).status() == 404
+  })
+}
+
+test "a teacher's kits are listed oldest first, and those from before random ids keep theirs" {
+  old_kits: Sql = "insert into teacher_kit (owner_id, name, pieces) select 1, 'A kit', jsonb_build_object() from generate_series(1, 2)"
+  test_db.run(main, first_release(), inserts: [old_kits], () => {
+    var ids: List<Int> = [1, 2]
+    for _ in 0..6 { ids.push(admin().post("/my-kits", kit(1, 4)).int_at("id")) }
+
+    first = admin().get("/my-kits?limit=5")
+    rest = admin().get("/my-kits?after={first.text_at("next")}")
+    expect listed_ids(first) + listed_ids(rest) == ids
   })
 }
 
@@ -547,5 +568,21 @@ test "no run of requests breaks a rule or gets a 500" (seed: Seed) {
 
     // Only `people` send its requests, so the author and the admin have to be among them.
     Customer { people: customer.staff + customer.people }
+  })
+}
+
+// ## Secrets
+// Each scene is played with a secret and without it. Outsiders then try every route in both, and
+// have to be sent the same replies.
+
+test "nobody else can tell that a teacher has a kit" {
+  set_time_limit(5m)
+  two_worlds.run(with_catalog, worlds => {
+    (tom, una) = (add_account("tom", "teacher"), add_account("una", "teacher"))
+    outsiders = [una, add_account("ann", "author"), admin(), anonymous()]
+    _ = una.post("/my-kits", kit(1, 4))
+    _ = worlds.secretly(owner: tom, outsiders, () => tom.post("/my-kits", kit(2, 6)))
+    _ = una.post("/my-kits", kit(2, 8))
+    worlds.also_get(["/my-kits?limit=1"])
   })
 }

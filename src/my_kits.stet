@@ -28,8 +28,12 @@ const max_kits = 200
 
 data Kit is Json, Row { id: Id<TeacherKits>, name: Text, pieces: json.AsText<Counts> }
 
+// The ids are random, so they don't put the kits in order.
+data ListedKit is Row { kit: Kit, created_at: Moment }
+
 fn list_kits(teacher: SignedIn<Text>, paging: Paging) -> Page<Kit> {
-  db.page<Kit>(access.own_kits(teacher), "id", paging.page())
+  page = db.page<ListedKit>(access.own_kits(teacher), "created_at, id", paging.page())
+  Page { items: page.items.map(listed => listed.kit), next: page.next }
 }
 
 // Someone else's kit gets 404, as if it didn't exist.
