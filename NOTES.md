@@ -5,6 +5,8 @@
 - **Are the links between atoms counted as pieces?** We assume not: the spec speaks only of atoms' pieces, so a kit is taken to have enough links.
 - **May a card leave a socket open?** A card that an author draws may, and is kept as drawn. A join or a cut fills every open socket of its result with hydrogen, even far from the chosen atoms.
 - **Which pieces does the maker sell?** The spec has no list, so the program has a fixed one, of the usual classroom pieces. A new piece needs a new build.
+- **May teachers tell how many lessons have been drafted?** We assume so. Lessons are numbered in sequence, so a gap shows that one is a draft or was deleted. It doesn't show which, or anything about it.
+- **Who stops an admin from signing in as a teacher?** Nobody. An admin can hand out any account's token and use it, and then sees that account's kits. The teacher would notice, since their own token stops working.
 
 ## Rules that must always hold
 1. No atom has more bonds than its piece has sockets.
@@ -13,7 +15,8 @@
 4. A join or a cut adds and removes only hydrogen, apart from the group that's cut away, and leaves the cards that it copies as they were.
 5. A published lesson never needs more pieces than its kit contains.
 6. A teacher is told that their kit can build a lesson exactly when it can.
-7. Only authors change cards, kits and lessons, and nobody else sees or changes a teacher's own kits.
+7. Only authors change cards, kits and lessons, and nobody else sees or changes a teacher's own kits, or can tell that they exist.
+8. Only authors see a draft lesson.
 
 ## Other rules
 - A card is one connected molecule, with at most one bond between two atoms. A double or triple bond takes that many sockets at each end.

@@ -528,13 +528,21 @@ fn set_up_teacher(name: Str) -> Customer {
   (teacher, author) = (add_account(name, "teacher"), add_account("author", "author"))
   (card, spare) = (add_card(author, methane), add_card(author, water))
   _ = edit_card(author, card, water)
+  for recipe in [join(atom_of(2, 1), atom_of(2, 1), order: 2), cut(2, 1, 5)] {
+    made = add_card(author, recipe)
+    _ = author.patch("/cards/{made}", "\{\"revision\":1,\"name\":\"Remade\",\"molecule\":{recipe}}")
+  }
+
+  _ = author.put("/kits/{author.post("/kits", kit(1, 4)).int_at("id")}", kit(2, 6))
   _ = author.delete("/cards/{spare}")
   draft = author.post("/lessons", lesson(1, [(card, 1)])).int_at("id")
-  _ = author.put("/lessons/{draft}", lesson(1, [(card, 1), (1, 1)]))
+  _ = author.put("/lessons/{draft}", lesson(1, [(card, 1), (1, 1)], title: "Not announced yet"))
 
-  own = teacher.post("/my-kits", kit(2, 6, name: name)).int_at("id")
-  _ = teacher.post("/my-kits", kit(1, 4, name: name))
-  _ = teacher.put("/my-kits/{own}", kit(2, 7, name: name))
+  kit_name = "{name}'s own kit"
+  own = teacher.post("/my-kits", kit(2, 6, name: kit_name)).int_at("id")
+  _ = teacher.post("/my-kits", kit(1, 4, name: kit_name))
+  _ = teacher.put("/my-kits/{own}", kit(2, 7, name: kit_name))
+  _ = teacher.delete("/my-kits/{teacher.post("/my-kits", kit(0, 0, name: kit_name)).int_at("id")}")
   for path in [copy "/my-kits", "/my-kits/{own}/lessons"] {
     _ = teacher.get("{path}?after={teacher.get("{path}?limit=1").text_at("next")}")
   }
@@ -542,19 +550,35 @@ fn set_up_teacher(name: Str) -> Customer {
   Customer {
     people: [teacher],
     staff: [admin(), author],
-    refused: [(teacher, "POST PUT PATCH DELETE /* except /my-kits/*")],
+    staff_only: ["/accounts/*"],
+    refused: [(teacher, "POST PUT PATCH DELETE /* except /my-kits/*"), (author, "/accounts/*")],
+    never_changes: [
+      ([teacher, author], "select id, name, role, token_hash::text from account"),
+      ([admin(), author], "select teacher_kit::text from teacher_kit where name = {kit_name}"),
+    ],
+    never_sees: [
+      (
+        [teacher],
+        "select title from lesson where title = 'Not announced yet' and not is_published",
+      ),
+      ([admin(), author], "select name from teacher_kit where name = {kit_name}"),
+    ],
   }
 }
 
 test "teachers are kept apart, and change nothing of the maker's" {
   set_time_limit(5m)
-  access_test.run(with_catalog, set_up_teacher, [
-    :shared("/cards/*"),
-    :shared("/kits/*"),
-    :shared("/lessons/*"),
-    :shared_input("GET /my-kits/:id/lessons", "card"),
-    :untested("/accounts/*"),  // Only an admin can call these, and the first two tests cover them.
-  ])
+  access_test.run(
+    with_catalog,
+    set_up_teacher,
+    [
+      :shared("/cards/*"),
+      :shared("/kits/*"),
+      :shared("/lessons/*"),
+      :shared_input("GET /my-kits/:id/lessons", "card"),
+    ],
+    read_rows: test_db.rows,
+  )
 }
 
 // A search takes about 20 seconds, so all 128 of the library's seeds would take too long.
@@ -581,8 +605,43 @@ test "nobody else can tell that a teacher has a kit" {
     (tom, una) = (add_account("tom", "teacher"), add_account("una", "teacher"))
     outsiders = [una, add_account("ann", "author"), admin(), anonymous()]
     _ = una.post("/my-kits", kit(1, 4))
-    _ = worlds.secretly(owner: tom, outsiders, () => tom.post("/my-kits", kit(2, 6)))
+    secret = worlds.secretly(owner: tom, outsiders, () => tom.post("/my-kits", kit(2, 6)))
     _ = una.post("/my-kits", kit(2, 8))
+    for outsider in outsiders {
+      _ = outsider.put("/my-kits/{secret.int_at("id")}", kit(0, 0))
+      _ = outsider.put("/kits/1", kit(4, 12))
+    }
+
     worlds.also_get(["/my-kits?limit=1"])
+  })
+}
+
+// Lessons share one run of ids, so a teacher can tell that a number was used (NOTES.md). Here the
+// secret is all the rest: what became of that lesson, and what it says.
+test "a teacher can't tell a draft or a withdrawn lesson from a deleted one" {
+  set_time_limit(5m)
+  two_worlds.run(with_catalog, worlds => {
+    (ann, tom) = (add_account("ann", "author"), add_account("tom", "teacher"))
+    own = tom.post("/my-kits", kit(2, 6)).int_at("id")
+    (draft, withdrawn) = (ann.post("/lessons", lesson(1, [(2, 1)])), add_published(1, [(1, 1)]))
+    _ = worlds.secretly_either(
+      owner: ann,
+      outsiders: [tom, anonymous()],
+      () => {
+        _ = ann.post("/lessons/{withdrawn}/withdraw", "")
+        ann.put("/lessons/{draft.int_at("id")}", lesson(1, [(1, 9), (3, 1)], title: "Next term"))
+      },
+      () => {
+        _ = ann.delete("/lessons/{withdrawn}")
+        ann.delete("/lessons/{draft.int_at("id")}")
+      },
+    )
+
+    _ = add_published(1, [(1, 1)])
+    _ = tom.put("/my-kits/{own}", kit(9, 99))
+    _ = tom.put("/kits/1", kit(0, 0))
+    for limit in 1..=3 {
+      worlds.also_get(["/lessons?limit={limit}", "/my-kits/{own}/lessons?card=1&limit={limit}"])
+    }
   })
 }
