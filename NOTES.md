@@ -4,7 +4,7 @@
 - **Are a lesson's models built at the same time?** We assume so, and add up the pieces of all its cards. If pupils take one model apart before the next, this asks for more than they need, but never for less.
 - **Are the links between atoms counted as pieces?** We assume not: the spec speaks only of atoms' pieces, so a kit is taken to have enough links.
 - **May a card leave a socket open?** A card that an author draws may, and is kept as drawn. A join or a cut fills every open socket of its result with hydrogen, even far from the chosen atoms.
-- **Which pieces does the maker sell?** The spec has no list, so the program has a fixed one, of the usual classroom pieces. A new piece needs a new build.
+- **Which pieces does the maker sell?** The spec has no list, so the program has a fixed one, of the usual classroom pieces. A new piece needs a new build, with a migration.
 - **May teachers tell how many lessons have been drafted?** We assume so. Lessons are numbered in sequence, so a gap shows that one is a draft or was deleted. It doesn't show which, or anything about it.
 - **Who stops an admin from signing in as a teacher?** Nobody. An admin can hand out any account's token and use it, and then sees that account's kits. The teacher would notice, since their own token stops working.
 

@@ -124,5 +124,52 @@ pub Migrations is db.Schema {
           add created_at timestamptz not null default now()
         """,
     ).ignorable(),
+
+    // This adds each atom's sockets and takes away its bonds, in one pass. With a join or a
+    // subquery for each atom, Postgres took 20 seconds over the largest card.
+    //
+    // A piece that isn't listed is refused. To add one, drop this rule and add it under another
+    // name. A test compares the list with the one in pieces.stet.
+    db_rules.always(
+      "bonds_fit_sockets",
+      "card",
+      """
+        not exists (
+          select 1
+          from (
+            select atom.number, case
+                when atom.piece in ('hydrogen', 'fluorine', 'chlorine', 'bromine', 'iodine') then 1
+                when atom.piece in ('oxygen', 'sulfur') then 2
+                when atom.piece in ('boron', 'nitrogen', 'phosphorus') then 3
+                when atom.piece in ('carbon', 'nitrogen_4', 'silicon', 'sulfur_4') then 4
+                when atom.piece = 'phosphorus_5' then 5
+                when atom.piece = 'sulfur_6' then 6
+                else -1
+              end as sockets
+            from atom where atom.card_id = card.id
+            union all select bond.from_atom, -bond.bond_order from bond where bond.card_id = card.id
+            union all select bond.to_atom, -bond.bond_order from bond where bond.card_id = card.id
+          ) terms
+          group by terms.number having sum(terms.sockets) < 0)
+        """,
+    ).ignorable(),
+
+    // A gap in the steps is an empty step. One in the atoms would move bonds to other atoms, since
+    // a loaded atom's number is its place in the list.
+    db_rules.always(
+      "atoms_and_steps_have_no_gaps",
+      "card",
+      """
+        (select max(atom.number) = count(*) and max(atom.step) = count(distinct atom.step)
+          from atom where atom.card_id = card.id)
+        """,
+    ).ignorable(),
+
+    // Any kit would be enough for a lesson that had lost its cards.
+    db_rules.always(
+      "lesson_has_cards",
+      "lesson",
+      "exists (select 1 from lesson_card where lesson_card.lesson_id = lesson.id)",
+    ).ignorable(),
   ]
 }

@@ -427,6 +427,88 @@ test "the database refuses a bad write that goes around the routes" {
   })
 }
 
+// Sends some statements in one transaction. Returns false if the database refuses them.
+fn commits(statements: [sql.Statement]) -> Bool {
+  with db.Pool = db.new_pool(), db.Db = test_db.of_scene() {
+    db.transaction(tx => for each in statements { tx.execute(each) }) catch _ { return false }
+  }
+
+  true
+}
+
+test "the database refuses an overfull atom, an empty step, a gap or a lesson with no cards" {
+  with_server(() => {
+    _ = add_published(add_kit(kit(1, 4)), [(add_card(admin(), methane), 1)])
+    expect not commits(["update bond set bond_order = 2 where to_atom = 2"])
+    expect not commits(["insert into bond values (1, 2, 3, 1)"])
+    expect not commits(["update atom set step = 2 where number = 1"])
+    expect not commits(["update atom set step = 4 where number = 5"])
+    expect not commits(["delete from lesson_card"])
+    expect not commits([
+      "delete from bond where to_atom = 5",
+      "update atom set number = 6 where number = 5",
+      "insert into bond values (1, 1, 6, 1)",
+    ])
+
+    expect commits(["update atom set step = 2 where number = 5"])
+    expect admin().get("/cards/1").json_at("molecule.steps") == "[[1],[2,3,4,5]]"
+  })
+}
+
+// Stores a card with one piece, and some hydrogens that are numbered on both sides of it.
+fn commits_hydride(piece: Str, hydrogens: Int) -> Bool {
+  center = 1 + hydrogens / 2
+  with db.Pool = db.new_pool(), db.Db = test_db.of_scene() {
+    db.transaction(tx => {
+      tx.execute("delete from card")
+      tx.execute("insert into card (id, name, pieces) values (1, 'A card', jsonb_build_object())")
+      tx.execute("""
+        insert into atom select 1, n, case when n = {center} then {piece} else 'hydrogen' end, 1
+        from generate_series(1, {hydrogens + 1}::int) n
+        """)
+      tx.execute("""
+        insert into bond select 1, least(number, {center}), greatest(number, {center}), 1
+        from atom where number <> {center}
+        """)
+      tx.execute("""
+        update card set pieces = (select jsonb_object_agg(piece, count)
+          from (select piece, count(*) from atom group by piece) counts)
+        """)
+    }) catch _ {
+      return false
+    }
+  }
+
+  true
+}
+
+test "the database gives each piece the sockets that the catalog does" {
+  with_server(() => {
+    for piece in pieces.Piece.all {
+      expect commits_hydride(piece.name, piece.sockets)
+      expect not commits_hydride(piece.name, piece.sockets + 1)
+    }
+
+    expect not commits_hydride("gold", 0)
+  })
+}
+
+test "the database adds those rules to the first release's cards and lessons" {
+  old_rows: Sql = """
+    with card as (insert into card values (1, 'Oxygen', 1, jsonb_build_object('oxygen', 2))),
+      atom as (insert into atom values (1, 1, 'oxygen', 2), (1, 2, 'oxygen', 1)),
+      bond as (insert into bond values (1, 1, 2, 2)),
+      kit as (insert into kit values (1, 'A kit', jsonb_build_object('oxygen', 2))),
+      lesson as (insert into lesson values (1, 'Air', 1, true))
+    insert into lesson_card values (1, 0, 1, 1)
+    """
+  test_db.run(main, first_release(), inserts: [old_rows], () => {
+    expect admin().get("/lessons/1").json_at("needs") == `{"oxygen":2}`
+    expect admin().get("/cards/1").json_at("molecule.steps") == "[[2],[1]]"
+    expect not commits(["update bond set bond_order = 3"])
+  })
+}
+
 // ## Teachers' kits
 
 fn listed_ids(page: Reply) -> List<Int> {

@@ -1,8 +1,8 @@
 // The pieces that the maker sells. Each stands for one atom, and has a socket for each bond.
 import json { Json }
 
-// Cards and kits are stored under these names. So add rows freely, but don't rename or remove one,
-// or take sockets from it.
+// Cards and kits are stored under these names. So don't rename or remove one, or take sockets from
+// it. A new one also has to be added to the database's rule `bonds_fit_sockets`.
 pub table Piece | element: Str | sockets: Int {
   hydrogen      | "H"          | 1
   boron         | "B"          | 3
