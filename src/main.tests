@@ -1,6 +1,7 @@
 // These tests run the real server beside an empty database, on a simulated network and clock.
 import json
 import keys { FakeKeys }
+import random
 import sql
 import tasks
 import server/access_test { Customer }
@@ -9,6 +10,7 @@ import server/request_search
 import server/scenarios { Reply, TestClient, anonymous, as_user, kill, start }
 import server/test_db
 import server/two_worlds
+import ./molecule { Bond }
 
 with scenarios
 
@@ -584,6 +586,107 @@ test "two requests at once can't take an account past its quota of kits" {
     expect tasks.map_index(2, _ => admin().post("/my-kits", kit(1, 4)).status()).sorted()
       == [201, 409]
     expect add_account("tom", "teacher").post("/my-kits", kit(1, 4)).status() == 201
+  })
+}
+
+// ## A plain model of lessons and kits
+// The proofs can't see which rows a statement finds, so this compares those with a model. Each of
+// its cards is a row of carbons, so a card or a kit is just a number of those.
+
+data ModelLesson { kit: Int, cards: List<(Int, Int)>, is_published: Bool = false }
+data Catalog { cards: List<Int>, kits: List<Int>, lessons: List<ModelLesson> }
+
+fn Catalog.need(self, of: ModelLesson) -> Int {
+  of.cards.sum(((card, copies)) => @cards[card - 1] * copies)
+}
+
+fn Catalog.is_allowed(self) -> Bool {
+  @lessons.all(each => not each.is_published or @need(each) <= @kits[each.kit - 1])
+}
+
+// What a teacher with this many carbons should be told, as JSON.
+fn Catalog.verdicts(self, carbons: Int, card: Int?) -> Text {
+  var items = List<Text>()
+  for at, each in @lessons {
+    if not each.is_published { continue }
+    if card is some(id) and not each.cards.any(entry => entry.0 == id) { continue }
+    short = @need(each) - carbons
+    missing = if short > 0 { json.object().put("carbon", short) } else { json.object() }
+    verdict = json.object().put("lesson", at + 1).put("title", "A lesson")
+    items.push(verdict.put("can_build", short <= 0).object("missing", missing).finish())
+  }
+
+  "[{items.join(",")}]"
+}
+
+fn carbon_row(size: Int) -> Text {
+  json.object()
+    .put("type", "draw")
+    .put("atoms", List.filled(size, pieces.Piece.carbon))
+    .put("bonds", List.filled_by(size - 1, at => Bond { from: at + 1, to: at + 2 }))
+    .put("steps", List.filled_by(size, at => [at + 1]))
+    .finish()
+}
+
+// Sends the server one change, and makes it in the model whether or not that's allowed.
+fn Catalog.change_at_random(edit self, edit rng: random.Rng) -> Reply {
+  id = 1 + rng.below(3)
+  match rng.below(6) {
+    0 => {
+      @cards[id - 1] = 1 + rng.below(4)
+      revision = admin().get("/cards/{id}").int_at("revision")
+      edit_card(admin(), id, carbon_row(@cards[id - 1]), revision)
+    }
+    1 => {
+      @kits[id - 1] = rng.below(12)
+      admin().put("/kits/{id}", kit(@kits[id - 1], 0))
+    }
+    2 => {
+      edit changed = @lessons[id - 1]
+      changed.kit = 1 + rng.below(3)
+      changed.cards = List.filled_by(1 + rng.below(3), _ => (1 + rng.below(3), 1 + rng.below(2)))
+      admin().put("/lessons/{id}", lesson(changed.kit, changed.cards))
+    }
+    3 => {
+      @lessons[id - 1].is_published = false
+      admin().post("/lessons/{id}/withdraw", "")
+    }
+    else => {
+      @lessons[id - 1].is_published = true
+      publish(id)
+    }
+  }
+}
+
+test "an edit is refused, and a kit can build a lesson, exactly when the model says" (seed: Seed) {
+  set_time_limit(5m)
+  with_server(() => {
+    var rng = random.new(seed), model = Catalog { cards: [], kits: [], lessons: [] }
+    for id in 1..=3 {
+      _ = (add_card(admin(), carbon_row(id)), add_kit(kit(6, 0)))
+      _ = admin().post("/lessons", lesson(id, [(id, 1)]))
+      model.cards.push(id)
+      model.kits.push(6)
+      model.lessons.push(ModelLesson { kit: id, cards: [(id, 1)] })
+    }
+
+    tom = add_account("tom", "teacher")
+    carbons = 2 + rng.below(5)
+    own = "/my-kits/{tom.post("/my-kits", kit(carbons, 0)).int_at("id")}/lessons"
+    for _ in 0..60 {
+      var changed = copy model
+      reply = changed.change_at_random(edit rng)
+      if changed.is_allowed() {
+        expect reply.status() == 200
+        model = changed
+      } else {
+        expect is_refused(reply, 409, "kit_too_small")
+      }
+
+      card = 1 + rng.below(3)
+      expect tom.get(own).json_at("items") == model.verdicts(carbons, none)
+      expect tom.get("{own}?card={card}").json_at("items") == model.verdicts(carbons, card)
+    }
   })
 }
 

@@ -73,6 +73,14 @@ data Filter is http.Query { card: Int? = none }
 data Lesson is Row { id: Int, title: Text }
 data Verdict is Json { lesson: Int, title: Text, can_build: Bool, missing: Map<Piece, Int> }
 
+// The verdict follows from all of its lesson's cards and copies, as these rows give them.
+spec fn Verdict.is_right(self, rows: [plans.LoadedRow], kit: Counts) -> Bool {
+  @can_build == plans.fits(rows, @lesson, kit) and every piece: Piece {
+    (@missing.get(piece) else 0)
+      == max(plans.need(rows, @lesson, piece) - (kit.get(piece) else 0), 0)
+  }
+}
+
 // Says of each published lesson whether this kit can build it, whichever kit it was written for.
 fn check_lessons(
   teacher: SignedIn<Text>,
@@ -81,6 +89,28 @@ fn check_lessons(
   filter: Filter,
   paging: Paging,
 ) -> Page<Verdict> {
+  // Each lesson on the page gets one verdict, in order.
+  claim if succeeds {
+    any Tx.page<Lesson>(_, _, _, _) returned found {
+      result.next == found.next
+        and result.items.size == found.items.size
+        and every at, lesson in found.items {
+          result.items[at].lesson == lesson.id and result.items[at].title == lesson.title
+        }
+    }
+  }
+
+  // Each is right for the kit that was asked about, and the cards that were read for its lesson.
+  claim if succeeds {
+    any show_kit(_, _, asked) returned own {
+      asked == id and any plans.read_rows(_, ids) returned rows {
+        every verdict in result.items {
+          ids.has(verdict.lesson) and verdict.is_right(rows, own.pieces.value)
+        }
+      }
+    }
+  }
+
   kit = show_kit(teacher, edit tx, id)
   lessons = if filter.card is some(card) {
     published.using_card(card)
