@@ -2,7 +2,7 @@
 import error
 import json { Json }
 import sql { Row }
-import server/db { Page, Tx }
+import server/db { Db, Page, Tx }
 import server/http { Created, SignedIn }
 import server/row
 import server/row_ids { Id }
@@ -78,6 +78,10 @@ fn add_card(author: Author, edit tx: Tx, new: NewCard) -> Created<Card> {
 
 // A recipe may name the card itself, which joins or cuts it in place.
 fn edit_card(author: Author, edit tx: Tx, id: Int, change: CardEdit) -> Card {
+  claim if succeeds {
+    after Db.write returned _ { published.check_lessons_of_card(_, id) returned _ }
+  }
+
   before = error.found(tx.find<Summary>(access.cards(), id))
   check_revision(before, change.revision)
 

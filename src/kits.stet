@@ -2,7 +2,7 @@
 import error
 import json { Json }
 import sql { Row }
-import server/db { Page, Tx }
+import server/db { Db, Page, Tx }
 import server/http { Created, SignedIn }
 import server/row
 import server/row_ids { Id }
@@ -38,6 +38,10 @@ fn add_kit(author: Author, edit tx: Tx, new: NewKit) -> Created<Kit> {
 }
 
 fn replace_kit(author: Author, edit tx: Tx, id: Int, new: NewKit) -> Kit {
+  claim if succeeds {
+    after Db.write returned _ { published.check_lessons_of_kit(_, id) returned _ }
+  }
+
   kit = error.found(tx.execute_one<Kit>("""
     update {access.editable_kits(author)} set name = {new.name}, pieces = {json.AsText(new.pieces)}
     where id = {id} returning *

@@ -2,7 +2,7 @@
 import error
 import json { Json }
 import sql { Row }
-import server/db { Page, Tx }
+import server/db { Db, Page, Tx }
 import server/http { Created, SignedIn }
 import server/row
 import server/row_ids { Id }
@@ -62,6 +62,10 @@ fn add_lesson(author: Author, edit tx: Tx, new: NewLesson) -> Created<Lesson> {
 }
 
 fn replace_lesson(author: Author, edit tx: Tx, id: Int, new: NewLesson) -> Lesson {
+  claim if succeeds {
+    after Db.write returned _ { published.check_lesson(_, id) returned _ }
+  }
+
   check_references(edit tx, new)
   lessons = access.editable_lessons(author)
   tx.must_change("update {lessons} set title = {new.title}, kit_id = {new.kit} where id = {id}")
@@ -71,6 +75,10 @@ fn replace_lesson(author: Author, edit tx: Tx, id: Int, new: NewLesson) -> Lesso
 }
 
 fn publish(author: Author, edit tx: Tx, id: Int) -> Lesson {
+  claim if succeeds {
+    after Db.write returned _ { published.check_lesson(_, id) returned _ }
+  }
+
   lessons = access.editable_lessons(author)
   tx.must_change("update {lessons} set is_published = true where id = {id}")
   published.check_lesson(edit tx, id)

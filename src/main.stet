@@ -19,6 +19,24 @@ import ./kits
 import ./cards
 import ./pieces
 
+// Only these handlers write what a lesson needs or what its kit has. A new one could leave a
+// published lesson short, so give it a claim like `edit_card`'s before you list it here.
+// - Edits and publishing each claim that a check passes after their last write.
+// - Adding, deleting and withdrawing need no check. A new lesson is a draft, and the foreign keys
+//   keep a card or a kit that's in use.
+claim never uses access.editable_cards except [cards.add_card, cards.edit_card, cards.delete_card]
+claim never uses access.editable_kits except [kits.add_kit, kits.replace_kit, kits.delete_kit]
+claim never uses access.editable_lesson_cards except [lessons.add_lesson, lessons.replace_lesson]
+
+claim never uses access.editable_lessons except [
+  lessons.add_lesson,
+  lessons.replace_lesson,
+  lessons.publish,
+  lessons.withdraw,
+  lessons.delete_lesson,
+  kits.delete_kit,
+]
+
 fn add_routes(edit router: http.Router<Text>) {
   accounts.add_routes(edit router)
   cards.add_routes(edit router)

@@ -20,6 +20,8 @@ pub fn missing(builds: [Build], kit: Counts) -> Map<Piece, Int> {
 
   claim result.is_empty() == every piece: Piece { total(builds, piece) <= (kit.get(piece) else 0) }
 
+  claim every _, count in result { count > 0 }
+
   // A class that's told it has everything never opens a card that its kit is too small for.
   claim if result.is_empty() {
     every build in builds {
