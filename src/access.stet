@@ -115,6 +115,10 @@ pub fn published_lessons() -> sql.Rows<Lessons> { Lessons.rows().where("is_publi
 
 // Only authors see drafts.
 pub fn visible_lessons(user: http.SignedIn<Text>) -> sql.Rows<Lessons> {
+  claim if user.role < Int(Role.author) {
+    last published_lessons returned rows and identical(rows, result)
+  }
+
   if user.role >= Int(Role.author) { Lessons.rows().read_only() } else { published_lessons() }
 }
 
@@ -137,5 +141,9 @@ pub TeacherKits is row_ids.Table {
 }
 
 pub fn own_kits(teacher: http.SignedIn<Text>) -> sql.Writable<TeacherKits> {
+  claim before tables.OfMember.writable<TeacherKits>(owner, _) {
+    teacher.owner() returns caller and identical(owner, caller)
+  }
+
   TeacherKits.writable(teacher.owner())
 }

@@ -46,6 +46,10 @@ fn list_lessons(user: SignedIn<Text>, paging: Paging) -> Page<Summary> {
 }
 
 fn show_lesson(user: SignedIn<Text>, edit tx: Tx, id: Int) -> Lesson {
+  claim before load_lesson(_, among, _) {
+    last access.visible_lessons returned rows and identical(rows, among)
+  }
+
   load_lesson(edit tx, access.visible_lessons(user), id)
 }
 
@@ -109,6 +113,14 @@ fn check_references(edit tx: Tx, new: NewLesson) {
 }
 
 fn load_lesson(edit tx: Tx, among: sql.Rows<Lessons>, id: Int) -> Lesson {
+  // A lesson's cards aren't read until it has been found among those rows.
+  claim before plans.read_rows(_, ids) {
+    ids == [id]
+      and any Tx.find<Summary, sql.Rows<Lessons>, Int>(_, rows, key) returned some(_) {
+        identical(rows, among) and key == id
+      }
+  }
+
   summary = error.found(tx.find<Summary>(among, id))
   kit = row.required(
     tx.one<json.AsText<Counts>>("select pieces from {access.kits()} where id = {summary.kit}")

@@ -9,6 +9,8 @@ import system
 import server/config
 import server/db { Db, Tx }
 import server/http
+import server/owned
+import server/tables
 import server/verbs { Verbs }
 import ./access { Role }
 import ./accounts
@@ -18,6 +20,26 @@ import ./lessons
 import ./kits
 import ./cards
 import ./pieces
+import ./plans
+import ./published
+
+// These are all the ways to the maker's tables. A new one would get round the claims below, and
+// those that keep drafts from teachers.
+claim never uses tables.Shared.rows except [
+  access.cards,
+  access.atoms,
+  access.bonds,
+  access.kits,
+  access.lesson_cards,
+  access.published_lessons,
+  access.visible_lessons,
+  access.editable_cards,
+  access.editable_atoms,
+  access.editable_bonds,
+  access.editable_kits,
+  access.editable_lessons,
+  access.editable_lesson_cards,
+]
 
 // Only these handlers write what a lesson needs or what its kit has. A new one could leave a
 // published lesson short, so give it a claim like `edit_card`'s before you list it here.
@@ -35,6 +57,25 @@ claim never uses access.editable_lessons except [
   lessons.withdraw,
   lessons.delete_lesson,
   kits.delete_kit,
+]
+
+// A teacher's kits are reached in one way, which takes the caller and adds their condition.
+claim never uses tables.OfMember.writable except [access.own_kits]
+claim never uses tables.OfMember.readable
+claim never uses owned.Whole.for_staff except [access.accounts]
+
+// These are the only readers of lessons' cards. The two that a teacher can reach each claim that
+// they read just those of a lesson that they have found among the ones that the caller may see.
+claim never uses access.lesson_cards except [
+  plans.read_rows,
+  published.using_card,
+  cards.delete_card,
+]
+
+claim never uses plans.read_rows except [
+  lessons.load_lesson,
+  my_kits.check_lessons,
+  published.check_all,
 ]
 
 fn add_routes(edit router: http.Router<Text>) {

@@ -89,6 +89,12 @@ fn check_lessons(
   filter: Filter,
   paging: Paging,
 ) -> Page<Verdict> {
+  // It never sees a draft, or a draft's cards.
+  claim never uses access.visible_lessons
+  claim before plans.read_rows(_, ids) {
+    any Tx.page<Lesson>(_, _, _, _) returned found { ids == found.items.map(lesson => lesson.id) }
+  }
+
   // Each lesson on the page gets one verdict, in order.
   claim if succeeds {
     any Tx.page<Lesson>(_, _, _, _) returned found {
