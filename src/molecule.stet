@@ -28,6 +28,18 @@ pub spec fn ends_are_within(bonds: [Bond], atom_count: Int) -> Bool {
   }
 }
 
+// No bond leads out of the group.
+pub spec fn is_sealed(group: SpecSet<Int>, bonds: [Bond]) -> Bool {
+  every bond in bonds { group.has(bond.from) == group.has(bond.to) }
+}
+
+// The two atoms can't be pulled apart without breaking a bond.
+pub spec fn are_linked(bonds: [Bond], a: Int, b: Int) -> Bool {
+  every group: SpecSet<Int> {
+    if is_sealed(group, bonds) { group.has(a) == group.has(b) }
+  }
+}
+
 pub spec fn step_size(atoms: [Atom], step: Int) -> Int { atoms.count(atom => atom.step == step) }
 
 pub type Molecule {
@@ -61,6 +73,8 @@ pub fn Molecule.new(take atoms: List<Atom>, take bonds: List<Bond>, step_count: 
     result.atoms == old atoms and result.bonds == old bonds and result.step_count == step_count
   }
 
+  claim if succeeds { result.is_connected() }
+
   if atoms.is_empty() { fail Flaw.no_such_atom(1) }
   check_ends(bonds, atoms.size)
   for index, atom in atoms {
@@ -78,6 +92,10 @@ pub fn Molecule.new(take atoms: List<Atom>, take bonds: List<Bond>, step_count: 
   }
 
   Molecule { atoms, bonds, step_count }
+}
+
+pub spec fn Molecule.is_connected(self) -> Bool {
+  @atoms.size > 0 and every atom in 1..=@atoms.size { are_linked(@bonds, 1, atom) }
 }
 
 pub spec fn Molecule.count_of(self, piece: Piece) -> Int {
@@ -143,20 +161,57 @@ fn count_used(bonds: [Bond], atom: Int) -> Int {
 
 // Returns `start` and all the atoms that these bonds lead to from it.
 pub fn connected_to(bonds: [Bond], start: Int) -> Set<Int> {
-  var neighbors = Map<Int, List<Int>>()
-  for bond in bonds {
-    neighbors.get_or_insert(bond.from, []).push(bond.to)
-    neighbors.get_or_insert(bond.to, []).push(bond.from)
-  }
+  claim every atom: Int { result.has(atom) == are_linked(bonds, start, atom) }
 
+  neighbors = neighbors_of(bonds)
   var reached = Set<Int>(), waiting: List<Int> = [start]
   while waiting.pop() is some(atom) {
+    invariant reached.has(start) or waiting.has(start)
+    invariant every other in reached { are_linked(bonds, start, other) }
+    invariant every other in waiting { are_linked(bonds, start, other) }
+    invariant every a: Int {
+      every b: Int {
+        if reached.has(a) and lists(neighbors, a, b) { reached.has(b) or waiting.has(b) }
+      }
+    }
+
     if reached.has(atom) { continue }
     reached.add(atom)
     if neighbors.get(atom) is some(next) { waiting.extend(next) }
   }
 
+  prove is_sealed(SpecSet.of(reached.keys()), bonds)
   reached
+}
+
+spec fn lists(neighbors: Map<Int, List<Int>>, atom: Int, other: Int) -> Bool {
+  neighbors.get(atom) is some(next) and next.has(other)
+}
+
+fn neighbors_of(bonds: [Bond]) -> Map<Int, List<Int>> {
+  claim every bond in bonds {
+    lists(result, bond.from, bond.to) and lists(result, bond.to, bond.from)
+  }
+
+  claim every atom, next in result {
+    every other in next { are_linked(bonds, atom, other) }
+  }
+
+  var neighbors = Map<Int, List<Int>>()
+  for at, bond in bonds {
+    invariant every done in bonds[..at] {
+      lists(neighbors, done.from, done.to) and lists(neighbors, done.to, done.from)
+    }
+
+    invariant every atom, next in neighbors {
+      every other in next { are_linked(bonds, atom, other) }
+    }
+
+    neighbors.get_or_insert(bond.from, []).push(bond.to)
+    neighbors.get_or_insert(bond.to, []).push(bond.from)
+  }
+
+  neighbors
 }
 
 // ## Changes
