@@ -28,6 +28,15 @@ pub spec fn ends_are_within(bonds: [Bond], atom_count: Int) -> Bool {
   }
 }
 
+pub spec fn is_between(bond: Bond, a: Int, b: Int) -> Bool {
+  (bond.from == a and bond.to == b) or (bond.from == b and bond.to == a)
+}
+
+// This is 0 if the two atoms have no bond.
+pub spec fn order_between(bonds: [Bond], a: Int, b: Int) -> Int {
+  bonds.sum(bond => if is_between(bond, a, b) { bond.order } else { 0 })
+}
+
 // No bond leads out of the group.
 pub spec fn is_sealed(group: SpecSet<Int>, bonds: [Bond]) -> Bool {
   every bond in bonds { group.has(bond.from) == group.has(bond.to) }
@@ -112,6 +121,46 @@ pub spec fn Molecule.open_sockets(self, atom: Int) -> Int {
 
 pub spec fn Molecule.is_full(self) -> Bool {
   every atom in 1..=@atoms.size { @open_sockets(atom) == 0 }
+}
+
+pub spec fn Molecule.piece_of(self, atom: Int) -> Piece? {
+  if 1 <= atom <= @atoms.size { @atoms[atom - 1].piece } else { none }
+}
+
+pub spec fn Molecule.step_of(self, atom: Int) -> Int {
+  if 1 <= atom <= @atoms.size { @atoms[atom - 1].step } else { 0 }
+}
+
+// The atoms that follow the first `skipped` are copies of the source's `originals`, in that order.
+// They have the same pieces, the same bonds among them, and steps in the same order.
+pub spec fn Molecule.has_copy(self, source: Molecule, originals: [Int], skipped: Int) -> Bool {
+  every i, a in originals {
+    @piece_of(skipped + i + 1) == source.piece_of(a) and every j, b in originals {
+      order_between(@bonds, skipped + i + 1, skipped + j + 1) == order_between(source.bonds, a, b)
+        and (@step_of(skipped + i + 1) < @step_of(skipped + j + 1))
+          == (source.step_of(a) < source.step_of(b))
+    }
+  }
+}
+
+// This begins with all of the other's atoms, which have the same steps and bonds among them.
+pub spec fn Molecule.extends(self, other: Molecule) -> Bool {
+  other.atoms.size <= @atoms.size and every a in 1..=other.atoms.size {
+    @piece_of(a) == other.piece_of(a)
+      and @step_of(a) == other.step_of(a)
+      and every b in 1..=other.atoms.size {
+        order_between(@bonds, a, b) == order_between(other.bonds, a, b)
+      }
+  }
+}
+
+// Each atom after the first `count` is a hydrogen on one of those, and is placed in the same step.
+pub spec fn Molecule.only_caps_follow(self, count: Int) -> Bool {
+  count <= @atoms.size and every cap in count + 1..=@atoms.size {
+    @piece_of(cap) == :hydrogen and any atom in 1..=count {
+      order_between(@bonds, atom, cap) == 1 and @step_of(cap) == @step_of(atom)
+    }
+  }
 }
 
 pub fn Molecule.has_atom(self, atom: Int) -> Bool { 1 <= atom <= @atoms.size }
@@ -226,6 +275,23 @@ pub fn Molecule.remove_atom(edit self, atom: Int) {
     @count_of(piece) == (old self).count_of(piece) - Int((old @atoms)[atom - 1].piece == piece)
   }
 
+  // The other atoms keep their pieces, their bonds with each other and the order of their steps.
+  claim every a in 1..=@atoms.size { @piece_of(a) == (old self).piece_of(before_removal(a, atom)) }
+  claim every a: Int {
+    every b: Int {
+      order_between(@bonds, a, b)
+        == order_between(old @bonds, before_removal(a, atom), before_removal(b, atom))
+    }
+  }
+
+  claim every a in 1..=@atoms.size {
+    every b in 1..=@atoms.size {
+      (@step_of(a) < @step_of(b))
+        == ((old self).step_of(before_removal(a, atom))
+          < (old self).step_of(before_removal(b, atom)))
+    }
+  }
+
   step = @atoms.remove(atom - 1).step
   @bonds = bonds_without(@bonds, atom)
   prove every other in 1..=@step_count { other == step or step_size(@atoms, other) > 0 }
@@ -240,12 +306,16 @@ pub fn after_removal(number: Int, removed: Int) -> Int {
   if number > removed { number - 1 } else { number }
 }
 
+pub spec fn before_removal(number: Int, removed: Int) -> Int { number + Int(number >= removed) }
+
 fn without_step(atoms: [Atom], empty: Int) -> List<Atom> {
   proved require every atom in atoms { atom.step != empty }
   claim result.size == atoms.size and every at, atom in atoms { result[at].piece == atom.piece }
   claim every step: Int {
     step_size(result, step) == step_size(atoms, step + Int(step >= empty))
   }
+
+  claim every at, atom in atoms { result[at].step == atom.step - Int(atom.step > empty) }
 
   atoms.map(atom => Atom { ..atom, step: after_removal(atom.step, empty) })
 }
@@ -257,6 +327,13 @@ fn bonds_without(bonds: [Bond], atom: Int) -> List<Bond> {
 
   claim every size: Int {
     if 1 <= atom <= size and ends_are_within(bonds, size) { ends_are_within(result, size - 1) }
+  }
+
+  claim every a: Int {
+    every b: Int {
+      order_between(result, a, b)
+        == order_between(bonds, before_removal(a, atom), before_removal(b, atom))
+    }
   }
 
   bonds.filter(bond => not bond.touches(atom)).map(bond => Bond {
@@ -296,7 +373,8 @@ pub fn Molecule.add_bond(edit self, bond: Bond) {
 
 // Puts a hydrogen in every open socket. Each is placed in the same step as the atom that it's on.
 pub fn Molecule.fill_sockets(edit self) {
-  claim @is_full()
+  claim @is_full() and @only_caps_follow((old @atoms).size)
+  claim @extends(old self)
   claim every piece: Piece {
     piece == :hydrogen or @count_of(piece) == (old self).count_of(piece)
   }
@@ -307,10 +385,13 @@ pub fn Molecule.fill_sockets(edit self) {
       piece == :hydrogen or @count_of(piece) == (old self).count_of(piece)
     }
 
+    invariant @extends(old self) and @only_caps_follow(size)
+
     open = @free_sockets(atom)
     for added in 0..open {
       invariant @atoms.size >= size and @open_sockets(atom) == open - added
       invariant every other: Int { atom <= other <= size or @open_sockets(other) == 0 }
+      invariant @extends(old self) and @only_caps_follow(size)
 
       @add_hydrogen(atom)
     }
@@ -327,6 +408,9 @@ fn Molecule.add_hydrogen(edit self, atom: Int) {
   claim every piece: Piece {
     piece == :hydrogen or @count_of(piece) == (old self).count_of(piece)
   }
+
+  claim @extends(old self) and @piece_of(@atoms.size) == :hydrogen
+  claim order_between(@bonds, atom, @atoms.size) == 1 and @step_of(@atoms.size) == @step_of(atom)
 
   @atoms.push(Atom { piece: :hydrogen, step: @atoms[atom - 1].step })
   @bonds.push(Bond { from: atom, to: @atoms.size })
