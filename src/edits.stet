@@ -1,10 +1,31 @@
 // Makes a new molecule from others. The result has a hydrogen in every socket that would be open.
+part proofs/edits
+
 import ./molecule { Bond, Molecule, Order, are_linked, is_between, order_between }
 import ./pieces { Piece }
 
 pub type Side = first | second
 
 pub type JoinError = no_such_atom(side: Side, atom: Int) | no_room(side: Side, atom: Int)
+
+spec fn is_hydrogen_on(source: Molecule, atom: Int, other: Int) -> Bool {
+  source.piece_of(other) == :hydrogen and order_between(source.bonds, atom, other) > 0
+}
+
+// How many sockets the atom would have open without those of its hydrogens that are numbered
+// `first` or higher.
+spec fn room(source: Molecule, atom: Int, first: Int) -> Int {
+  source.open_sockets(atom)
+    + range_list(first, source.atoms.size + 1).count(other => is_hydrogen_on(source, atom, other))
+}
+
+// A join keeps every atom but the chosen one's hydrogens. It keeps one of those too, if there's
+// room for the new bond once the higher-numbered ones are gone.
+pub spec fn kept_by_join(source: Molecule, chosen: Int, order: Int) -> [Int] {
+  range_list(1, source.atoms.size + 1).filter(
+    atom => not is_hydrogen_on(source, chosen, atom) or room(source, chosen, atom + 1) >= order
+  )
+}
 
 // Bonds an atom of the first molecule to one of the second. The first's atoms and steps come first.
 pub fn join(
@@ -23,13 +44,50 @@ pub fn join(
     }
   }
 
+  // The result is a copy of what's kept of each, with hydrogens added.
+  spec left = kept_by_join(first, first_atom, order)
+  spec right = kept_by_join(second, second_atom, order)
+  claim if succeeds {
+    result.has_copy(first, left, 0)
+      and result.has_copy(second, right, left.size)
+      and result.only_caps_follow(left.size + right.size)
+  }
+
+  // The only bond between the two parts is the one that was asked for. The first is built first.
+  claim if succeeds { left.has(first_atom) and right.has(second_atom) }
+  claim if succeeds {
+    every i, a in left {
+      every j, b in right {
+        order_between(result.bonds, i + 1, left.size + j + 1)
+            == (if a == first_atom and b == second_atom { order } else { 0 })
+          and result.step_of(i + 1) < result.step_of(left.size + j + 1)
+      }
+    }
+  }
+
+  // It's refused only if an atom has no room for the bond, even without its hydrogens.
+  claim succeeds == (room(first, first_atom, 1) >= order and room(second, second_atom, 1) >= order)
+
   var joined = copy first, added = copy second
   from = make_room(edit joined, :first, first_atom, order)
   to = joined.atoms.size + make_room(edit added, :second, second_atom, order)
   joined.append(added)
+  prove every a in 1..=left.size {
+    every b in 1..=right.size {
+      order_between(added.bonds, a - left.size, b) == 0
+        and order_between(joined.bonds, a, left.size + b) == 0
+    }
+  }
 
   // allow(slow-guard): It reads the bonds twice for each join.
   joined.add_bond(Bond { from, to, order })
+  prove every i, a in left {
+    every j, b in right {
+      order_between(joined.bonds, i + 1, left.size + j + 1)
+        == (if a == first_atom and b == second_atom { order } else { 0 })
+    }
+  }
+
   joined.fill_sockets()
   joined
 }
@@ -41,21 +99,62 @@ fn make_room(edit model: Molecule, side: Side, chosen: Int, sockets: Order) -> I
     piece == :hydrogen or model.count_of(piece) == (old model).count_of(piece)
   }
 
+  claim succeeds == (room(old model, chosen, 1) >= sockets)
+
+  spec kept = kept_by_join(old model, chosen, sockets)
+  claim if succeeds {
+    model.atoms.size == kept.size and model.has_copy(old model, kept, 0)
+  }
+
+  claim if succeeds {
+    model.has_atom(result)
+      and every at, original in kept { (original == chosen) == (at + 1 == result) }
+  }
+
   if not model.has_atom(chosen) { fail JoinError.no_such_atom(side, chosen) }
 
   var atom = chosen
+
+  // The atom's hydrogens from this number on have been taken off.
+  spec var first = model.atoms.size + 1
+  spec source = model
   while model.free_sockets(atom) < sockets {
+    spec originals = stripped(source, chosen, first)
+
+    invariant 1 <= first <= source.atoms.size + 1
+    invariant model.atoms.size == originals.size and model.has_copy(source, originals, 0)
+    invariant model.has_atom(atom) and originals[atom - 1] == chosen
+    invariant model.open_sockets(atom) == room(source, chosen, first)
+    invariant first > source.atoms.size or room(source, chosen, first + 1) < sockets
+
+    proof stripped_is(source, chosen, first)
+    prove every other in 1..=model.atoms.size {
+      is_hydrogen_on(model, atom, other)
+        == (other < first and is_hydrogen_on(source, chosen, other))
+    }
+
     hydrogen = last_hydrogen_on(model, atom) else fail JoinError.no_room(side, chosen)
+    proof strip_one(source, chosen, first, hydrogen)
+    proof hydrogen_has_one_bond(model, atom, hydrogen)
     model.remove_atom(hydrogen)
+    spec first = hydrogen
     atom = molecule.after_removal(atom, hydrogen)
   }
 
+  proof stripped_is(source, chosen, first)
+  proof room_shrinks(source, chosen)
+  prove stripped(source, chosen, first) == kept
   atom
 }
 
 fn last_hydrogen_on(model: Molecule, atom: Int) -> Int? {
   claim if result is some(found) {
     model.has_atom(found) and model.atoms[found - 1].piece == :hydrogen
+  }
+
+  claim if result is some(found) { is_hydrogen_on(model, atom, found) }
+  claim every other in (result else 0) + 1..=model.atoms.size {
+    not is_hydrogen_on(model, atom, other)
   }
 
   for other in reverse 1..model.atoms.size + 1 {
@@ -130,17 +229,4 @@ pub fn cut(source: Molecule, keep: Int, remove: Int) -> Molecule {
 
   rest.fill_sockets()
   rest
-}
-
-// The numbers from `first` to `last` that aren't in the group.
-spec fn outside(group: Set<Int>, first: Int, last: Int) -> [Int] {
-  range_list(first, last + 1).filter(atom => not group.has(atom))
-}
-
-proof fn outside_from(group: Set<Int>, first: Int, last: Int) {
-  require 1 <= first <= last <= 1 << 48
-  claim outside(group, first, last)
-    == (if group.has(first) { [] } else { [first] }) + outside(group, first + 1, last)
-
-  prove range_list(first, last + 1) == [first] + range_list(first + 1, last + 1)
 }

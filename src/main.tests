@@ -160,6 +160,16 @@ test "a join makes a new card, and leaves the two that it copies" {
   })
 }
 
+test "a join bonds each card at its own chosen atom" {
+  with_server(() => {
+    (one, two) = (add_card(admin(), carbon_row(3)), add_card(admin(), carbon_row(2)))
+    joined = post_card(admin(), join(atom_of(one, 2), atom_of(two, 1)))
+    expect joined.json_at("molecule.bonds").contains(`{"from":2,"to":4,"order":1}`)
+    expect joined.json_at("molecule.steps")
+      == "[[1,6,7,8],[2,9],[3,10,11,12],[4,13,14],[5,15,16,17]]"
+  })
+}
+
 test "a join that can't be made is refused" {
   with_server(() => {
     carbon = atom_of(add_card(admin(), methane), 1)

@@ -292,6 +292,13 @@ pub fn Molecule.remove_atom(edit self, atom: Int) {
     }
   }
 
+  // Its bonds leave their sockets open.
+  claim every a in 1..=@atoms.size {
+    @open_sockets(a)
+      == (old self).open_sockets(before_removal(a, atom))
+        + order_between(old @bonds, before_removal(a, atom), atom)
+  }
+
   step = @atoms.remove(atom - 1).step
   @bonds = bonds_without(@bonds, atom)
   prove every other in 1..=@step_count { other == step or step_size(@atoms, other) > 0 }
@@ -322,7 +329,9 @@ fn without_step(atoms: [Atom], empty: Int) -> List<Atom> {
 
 fn bonds_without(bonds: [Bond], atom: Int) -> List<Bond> {
   claim every other: Int {
-    sockets_used(result, other) <= sockets_used(bonds, other + Int(other >= atom))
+    sockets_used(result, other)
+      == sockets_used(bonds, before_removal(other, atom))
+        - order_between(bonds, before_removal(other, atom), atom)
   }
 
   claim every size: Int {
@@ -350,6 +359,20 @@ pub fn Molecule.append(edit self, other: Molecule) {
     @count_of(piece) == (old self).count_of(piece) + other.count_of(piece)
   }
 
+  // Both parts are as they were, with no bond between them.
+  spec size = (old @atoms).size
+  claim @extends(old self)
+  claim every a in 1..=other.atoms.size {
+    @piece_of(size + a) == other.piece_of(a)
+      and @step_of(size + a) == old @step_count + other.step_of(a)
+  }
+
+  claim every a in 1..=@atoms.size {
+    every b in size + 1..=@atoms.size {
+      order_between(@bonds, a, b) == order_between(other.bonds, a - size, b - size)
+    }
+  }
+
   (atoms_before, steps_before) = (@atoms.size, @step_count)
   @atoms.append(other.atoms.map(atom => Atom { ..atom, step: atom.step + steps_before }))
   @bonds.append(other.bonds.map(bond => Bond {
@@ -367,6 +390,13 @@ pub fn Molecule.append(edit self, other: Molecule) {
 pub fn Molecule.add_bond(edit self, bond: Bond) {
   require @has_atom(bond.from) and @has_atom(bond.to) and bond.from != bond.to
   require @free_sockets(bond.from) >= bond.order and @free_sockets(bond.to) >= bond.order
+  claim @atoms == old @atoms
+  claim every a: Int {
+    every b: Int {
+      order_between(@bonds, a, b)
+        == order_between(old @bonds, a, b) + if is_between(bond, a, b) { bond.order } else { 0 }
+    }
+  }
 
   @bonds.push(bond)
 }
