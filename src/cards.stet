@@ -125,6 +125,8 @@ fn load_card(edit tx: Tx, id: Int) -> Card {
 }
 
 fn make(edit tx: Tx, recipe: Recipe) -> Molecule {
+  claim if succeeds { result.is_connected() }
+
   model = match recipe {
     :draw(drawn) => drawn.to_molecule() catch flaw { fail refusal(flaw) }
     :join(Join { first, second, order }) => {

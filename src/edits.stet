@@ -1,7 +1,7 @@
 // Makes a new molecule from others. The result has a hydrogen in every socket that would be open.
 part proofs/edits
 
-import ./molecule { Bond, Molecule, Order, are_linked, is_between, order_between }
+import ./molecule { Bond, Molecule, Order, are_linked, is_between, is_sealed, order_between }
 import ./pieces { Piece }
 
 pub type Side = first | second
@@ -65,6 +65,8 @@ pub fn join(
     }
   }
 
+  claim if succeeds and first.is_connected() and second.is_connected() { result.is_connected() }
+
   // It's refused only if an atom has no room for the bond, even without its hydrogens.
   claim succeeds == (room(first, first_atom, 1) >= order and room(second, second_atom, 1) >= order)
 
@@ -89,6 +91,14 @@ pub fn join(
   }
 
   joined.fill_sockets()
+  prove if first.is_connected() and second.is_connected() { joined.is_connected() } by {
+    kept_by_join_is_linked(joined, first, first_atom, order, 0, from)
+    kept_by_join_is_linked(joined, second, second_atom, order, left.size, to)
+    prove order_between(joined.bonds, from, to) > 0
+    bonded_atoms_are_linked(joined.bonds, from, to)
+    caps_are_linked(joined, left.size + right.size, from)
+  }
+
   joined
 }
 
@@ -197,6 +207,8 @@ pub fn cut(source: Molecule, keep: Int, remove: Int) -> Molecule {
     result.has_copy(source, kept, 0) and result.only_caps_follow(kept.size)
   }
 
+  claim if succeeds and source.is_connected() { result.is_connected() and kept.has(keep) }
+
   // Any bond can be cut, unless it's in a ring.
   claim if order_between(source.bonds, keep, remove) == 0 {
     fails :not_bonded
@@ -228,5 +240,9 @@ pub fn cut(source: Molecule, keep: Int, remove: Int) -> Molecule {
   prove originals == kept
 
   rest.fill_sockets()
+  prove if source.is_connected() { rest.is_connected() and kept.has(keep) } by {
+    cut_is_connected(rest, source, keep, remove)
+  }
+
   rest
 }

@@ -11,6 +11,8 @@ data BondRow is Row { card_id: Int, from_atom: Int, to_atom: Int, bond_order: Or
 
 // The card has to exist. Its rows go through all of a new molecule's checks again.
 pub fn load(edit tx: Tx, card_id: Int) -> Molecule {
+  claim if succeeds { result.is_connected() }
+
   atoms =
     tx.all<AtomRow>("select * from {access.atoms()} where card_id = {card_id} order by number")
   bonds = tx.all<BondRow>(
@@ -27,6 +29,8 @@ pub fn load(edit tx: Tx, card_id: Int) -> Molecule {
 }
 
 pub fn insert(author: Author, edit tx: Tx, card_id: Int, model: Molecule) {
+  proved require model.is_connected()
+
   _ = tx.insert_all(
     access.editable_atoms(author),
     List.filled_by(model.atoms.size, index => {
@@ -48,6 +52,8 @@ pub fn insert(author: Author, edit tx: Tx, card_id: Int, model: Molecule) {
 }
 
 pub fn replace_all(author: Author, edit tx: Tx, card_id: Int, model: Molecule) {
+  proved require model.is_connected()
+
   // The bonds go with their atoms.
   tx.execute("delete from {access.editable_atoms(author)} where card_id = {card_id}")
   insert(author, edit tx, card_id, model)

@@ -86,3 +86,182 @@ proof fn hydrogen_has_one_bond(model: Molecule, atom: Int, hydrogen: Int) {
 
   prove order_between(model.bonds, atom, hydrogen) <= molecule.sockets_used(model.bonds, hydrogen)
 }
+
+// ## The result is connected
+
+proof fn bonded_atoms_are_linked(bonds: [Bond], a: Int, b: Int) {
+  require order_between(bonds, a, b) > 0
+  claim are_linked(bonds, a, b)
+
+  prove any bond in bonds { is_between(bond, a, b) }
+}
+
+proof fn bonds_have_orders(bonds: [Bond]) {
+  claim every bond in bonds {
+    order_between(bonds, bond.from, bond.to) > 0 and order_between(bonds, bond.to, bond.from) > 0
+  }
+}
+
+spec fn is_rising(numbers: [Int]) -> Bool {
+  every j in 0..numbers.size {
+    every i in 0..j { numbers[i] < numbers[j] }
+  }
+}
+
+spec fn place_of(originals: [Int], atom: Int, otherwise: Int) -> Int {
+  opaque
+
+  claim if originals.has(atom) {
+    0 <= result < originals.size and originals[result] == atom
+  } else {
+    result == otherwise
+  }
+
+  originals.find(atom) else otherwise
+}
+
+// If all that's left out of a connected molecule hangs on one atom, a copy of the rest is
+// connected. For if the copy could be pulled apart, so could the source, with what's left out going
+// along with that atom.
+proof fn copy_is_linked(
+  model: Molecule,
+  source: Molecule,
+  originals: [Int],
+  skipped: Int,
+  anchor: Int,
+) {
+  require source.is_connected() and model.has_copy(source, originals, skipped)
+  require is_rising(originals) and every atom in originals { 1 <= atom <= source.atoms.size }
+  require 0 <= anchor < originals.size
+  require every bond in source.bonds {
+    originals.has(bond.from) == originals.has(bond.to)
+      or bond.from == originals[anchor]
+      or bond.to == originals[anchor]
+  }
+
+  claim every at in 0..originals.size {
+    are_linked(model.bonds, skipped + anchor + 1, skipped + at + 1)
+  }
+
+  bonds_have_orders(source.bonds)
+  prove every group: SpecSet<Int> {
+    if is_sealed(group, model.bonds) {
+      every at in 0..originals.size {
+        group.has(skipped + at + 1) == group.has(skipped + anchor + 1)
+      }
+    }
+  } by {
+    spec atoms = range_list(1, source.atoms.size + 1)
+    spec pulled =
+      SpecSet.of(atoms).filter(atom => group.has(skipped + place_of(originals, atom, anchor) + 1))
+    prove every atom in 1..=source.atoms.size { atoms.has(atom) } by {
+      prove atoms[atom - 1] == atom
+    }
+
+    prove every i, atom in originals { place_of(originals, atom, anchor) == i } by {
+      spec found = place_of(originals, atom, anchor)
+      prove originals.has(atom) and originals[found] == atom
+      prove not found < i and not i < found
+    }
+
+    prove every at, atom in originals { pulled.has(atom) == group.has(skipped + at + 1) }
+    prove every atom in 1..=source.atoms.size {
+      originals.has(atom) or pulled.has(atom) == pulled.has(originals[anchor])
+    }
+
+    prove every i, a in originals {
+      every j, b in originals {
+        if order_between(source.bonds, a, b) > 0 { pulled.has(a) == pulled.has(b) }
+      }
+    } by {
+      bonded_atoms_are_linked(model.bonds, skipped + i + 1, skipped + j + 1)
+    }
+
+    prove is_sealed(pulled, source.bonds)
+    prove every atom in originals { pulled.has(atom) == pulled.has(1) }
+  }
+}
+
+proof fn caps_are_linked(model: Molecule, count: Int, root: Int) {
+  require count > 0 and model.only_caps_follow(count)
+  require every atom in 1..=count { are_linked(model.bonds, root, atom) }
+  claim model.is_connected()
+
+  prove every cap in count + 1..=model.atoms.size { are_linked(model.bonds, root, cap) } by {
+    prove every atom in 1..=count {
+      if order_between(model.bonds, atom, cap) == 1 { are_linked(model.bonds, root, cap) }
+    } by {
+      bonded_atoms_are_linked(model.bonds, atom, cap)
+    }
+  }
+}
+
+proof fn kept_by_join_is_linked(
+  model: Molecule,
+  source: Molecule,
+  chosen: Int,
+  order: Int,
+  skipped: Int,
+  root: Int,
+) {
+  spec kept = kept_by_join(source, chosen, order)
+
+  require source.is_connected() and model.has_copy(source, kept, skipped)
+  require skipped < root <= skipped + kept.size and kept[root - skipped - 1] == chosen
+
+  claim every atom in skipped + 1..=skipped + kept.size { are_linked(model.bonds, root, atom) }
+
+  bonds_have_orders(source.bonds)
+  prove every bond in source.bonds { kept.has(bond.from) or bond.to == chosen } by {
+    if not kept.has(bond.from) {
+      hydrogen_has_one_neighbor(source, bond.from, chosen, bond.to)
+    }
+  }
+
+  prove every bond in source.bonds { kept.has(bond.to) or bond.from == chosen } by {
+    if not kept.has(bond.to) {
+      hydrogen_has_one_neighbor(source, bond.to, chosen, bond.from)
+    }
+  }
+
+  copy_is_linked(model, source, kept, skipped, root - skipped - 1)
+  prove every atom in skipped + 1..=skipped + kept.size {
+    are_linked(model.bonds, root, skipped + (atom - skipped - 1) + 1)
+  }
+}
+
+proof fn hydrogen_has_one_neighbor(model: Molecule, hydrogen: Int, a: Int, b: Int) {
+  require is_hydrogen_on(model, a, hydrogen) and is_hydrogen_on(model, b, hydrogen)
+  claim a == b
+
+  prove a == b
+    or order_between(model.bonds, a, hydrogen) + order_between(model.bonds, b, hydrogen)
+      <= molecule.sockets_used(model.bonds, hydrogen)
+}
+
+proof fn cut_is_connected(model: Molecule, source: Molecule, keep: Int, remove: Int) {
+  spec kept = kept_by_cut(source, keep, remove)
+  spec others = other_bonds(source, keep, remove)
+
+  require source.is_connected()
+    and model.has_copy(source, kept, 0)
+    and model.only_caps_follow(kept.size)
+  require order_between(source.bonds, keep, remove) > 0 and not are_linked(others, remove, keep)
+
+  claim model.is_connected() and kept.has(keep)
+
+  prove 1 <= keep <= source.atoms.size
+  prove every atom in 1..=source.atoms.size {
+    kept.has(atom) == not are_linked(others, remove, atom)
+  } by {
+    prove range_list(1, source.atoms.size + 1)[atom - 1] == atom
+  }
+
+  prove every bond in others {
+    are_linked(others, remove, bond.from) == are_linked(others, remove, bond.to)
+  }
+
+  spec anchor = kept.find(keep) else 0
+  copy_is_linked(model, source, kept, 0, anchor)
+  caps_are_linked(model, kept.size, anchor + 1)
+}
