@@ -15,9 +15,34 @@ pub spec fn times_placed(steps: [List<Int>], atom: Int) -> Int {
 }
 
 pub fn Drawing.to_molecule(self) -> Molecule {
+  claim if succeeds { result.is_connected() }
+
+  // The molecule has the pieces and bonds that were drawn, and each atom is in its step.
+  claim if succeeds {
+    result.bonds == @bonds and result.atoms.map(atom => atom.piece) == @atoms
+  }
+
+  claim if succeeds {
+    result.step_count == @steps.size and every index, step in @steps {
+      every atom in step { result.step_of(atom) == index + 1 }
+    }
+  }
+
   var step_of = Map<Int, Int>()
   for index, step in @steps {
-    for atom in step {
+    invariant every done in 0..index {
+      every atom in @steps[done] { 1 <= atom <= @atoms.size and step_of.get(atom) == done + 1 }
+    }
+
+    for at, atom in step {
+      invariant every done in 0..index {
+        every other in @steps[done] { 1 <= other <= @atoms.size and step_of.get(other) == done + 1 }
+      }
+
+      invariant every other in step[..at] {
+        1 <= other <= @atoms.size and step_of.get(other) == index + 1
+      }
+
       if not 1 <= atom <= @atoms.size { fail Flaw.no_such_atom(atom) }
       if step_of.has(atom) { fail Flaw.placed_twice(atom) }
       step_of[atom] = index + 1
@@ -26,6 +51,8 @@ pub fn Drawing.to_molecule(self) -> Molecule {
 
   var atoms = List<Atom>()
   for index, piece in @atoms {
+    invariant atoms.size == index and every at, atom in atoms { step_of.get(at + 1) == atom.step }
+
     atoms.push(Atom { piece, step: step_of.get(index + 1) else fail Flaw.not_placed(index + 1) })
   }
 

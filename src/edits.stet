@@ -121,6 +121,8 @@ fn make_room(edit model: Molecule, side: Side, chosen: Int, sockets: Order) -> I
       and every at, original in kept { (original == chosen) == (at + 1 == result) }
   }
 
+  claim if succeeds { model.open_sockets(result) >= sockets }
+
   if not model.has_atom(chosen) { fail JoinError.no_such_atom(side, chosen) }
 
   var atom = chosen

@@ -37,6 +37,16 @@ pub spec fn order_between(bonds: [Bond], a: Int, b: Int) -> Int {
   bonds.sum(bond => if is_between(bond, a, b) { bond.order } else { 0 })
 }
 
+spec fn bond_count(bonds: [Bond], a: Int, b: Int) -> Int {
+  bonds.count(bond => is_between(bond, a, b))
+}
+
+pub spec fn has_no_repeats(bonds: [Bond]) -> Bool {
+  every a: Int {
+    every b: Int { bond_count(bonds, a, b) <= 1 }
+  }
+}
+
 // No bond leads out of the group.
 pub spec fn is_sealed(group: SpecSet<Int>, bonds: [Bond]) -> Bool {
   every bond in bonds { group.has(bond.from) == group.has(bond.to) }
@@ -62,6 +72,8 @@ pub type Molecule {
   }
   // Every bond joins two different atoms of this molecule.
   claim ends_are_within(@bonds, @atoms.size)
+  // Two atoms have at most one bond.
+  claim has_no_repeats(@bonds)
   // One of the steps places each atom, and no step is empty.
   claim @step_count >= 0 and every atom in @atoms { 1 <= atom.step <= @step_count }
   claim every step in 1..=@step_count { step_size(@atoms, step) > 0 }
@@ -84,6 +96,19 @@ pub fn Molecule.new(take atoms: List<Atom>, take bonds: List<Bond>, step_count: 
 
   claim if succeeds { result.is_connected() }
 
+  // It's refused only if it breaks one of the rules.
+  claim if (old atoms).size > 0
+      and ends_are_within(old bonds, (old atoms).size)
+      and has_no_repeats(old bonds)
+      and every at, atom in old atoms {
+        sockets_used(old bonds, at + 1) <= atom.piece.sockets
+          and 1 <= atom.step <= step_count
+          and are_linked(old bonds, 1, at + 1)
+      }
+      and every step in 1..=step_count { step_size(old atoms, step) > 0 } {
+    succeeds
+  }
+
   if atoms.is_empty() { fail Flaw.no_such_atom(1) }
   check_ends(bonds, atoms.size)
   for index, atom in atoms {
@@ -104,6 +129,7 @@ pub fn Molecule.new(take atoms: List<Atom>, take bonds: List<Bond>, step_count: 
 }
 
 pub spec fn Molecule.is_connected(self) -> Bool {
+  opaque
   @atoms.size > 0 and every atom in 1..=@atoms.size { are_linked(@bonds, 1, atom) }
 }
 
@@ -188,10 +214,18 @@ pub fn Molecule.pieces(self) -> Counts {
 }
 
 fn check_ends(bonds: [Bond], atom_count: Int) {
-  claim if succeeds { ends_are_within(bonds, atom_count) }
+  claim succeeds == (ends_are_within(bonds, atom_count) and has_no_repeats(bonds))
 
   var pairs = Set<(Int, Int)>()
-  for bond in bonds {
+  for at, bond in bonds {
+    invariant every a: Int {
+      every b: Int {
+        bonds[..at].count(done => is_between(done, a, b)) == Int(pairs.has((min(a, b), max(a, b))))
+      }
+    }
+
+    prove bonds.count(other => is_between(other, bond.from, bond.to))
+      > bonds[..at].count(other => is_between(other, bond.from, bond.to))
     if not 1 <= bond.from <= atom_count { fail Flaw.no_such_atom(bond.from) }
     if not 1 <= bond.to <= atom_count { fail Flaw.no_such_atom(bond.to) }
     if bond.from == bond.to { fail Flaw.bonded_to_itself(bond.from) }
@@ -301,6 +335,7 @@ pub fn Molecule.remove_atom(edit self, atom: Int) {
 
   step = @atoms.remove(atom - 1).step
   @bonds = bonds_without(@bonds, atom)
+  proof nothing_beyond(old @bonds, (old @atoms).size)
   prove every other in 1..=@step_count { other == step or step_size(@atoms, other) > 0 }
   if not @atoms.any(other => other.step == step) {
     @atoms = without_step(@atoms, step)
@@ -345,6 +380,13 @@ fn bonds_without(bonds: [Bond], atom: Int) -> List<Bond> {
     }
   }
 
+  claim every a: Int {
+    every b: Int {
+      bond_count(result, a, b)
+        == bond_count(bonds, before_removal(a, atom), before_removal(b, atom))
+    }
+  }
+
   bonds.filter(bond => not bond.touches(atom)).map(bond => Bond {
     ..bond,
     from: after_removal(bond.from, atom),
@@ -373,13 +415,32 @@ pub fn Molecule.append(edit self, other: Molecule) {
     }
   }
 
+  claim every a in 1..=@atoms.size {
+    @open_sockets(a)
+      == if a <= size { (old self).open_sockets(a) } else { other.open_sockets(a - size) }
+  }
+
   (atoms_before, steps_before) = (@atoms.size, @step_count)
   @atoms.append(other.atoms.map(atom => Atom { ..atom, step: atom.step + steps_before }))
-  @bonds.append(other.bonds.map(bond => Bond {
-    ..bond,
-    from: bond.from + atoms_before,
-    to: bond.to + atoms_before,
-  }))
+  spec added = shifted(other.bonds, atoms_before)
+  proof nothing_beyond(@bonds, atoms_before)
+  proof nothing_beyond(other.bonds, other.atoms.size)
+  @bonds.append(shifted(other.bonds, atoms_before))
+  prove every a: Int {
+    every b: Int {
+      bond_count(@bonds, a, b) == bond_count(old @bonds, a, b) + bond_count(added, a, b)
+        and order_between(@bonds, a, b)
+          == order_between(old @bonds, a, b) + order_between(added, a, b)
+    }
+  }
+
+  prove every a: Int {
+    sockets_used(@bonds, a) == sockets_used(old @bonds, a) + sockets_used(added, a)
+  }
+
+  prove every a: Int {
+    every b: Int { bond_count(@bonds, a, b) <= 1 }
+  }
 
   @step_count += other.step_count
   prove every step in 1..=other.step_count {
@@ -387,9 +448,27 @@ pub fn Molecule.append(edit self, other: Molecule) {
   }
 }
 
+fn shifted(bonds: [Bond], offset: Size) -> List<Bond> {
+  claim every size: Size {
+    if ends_are_within(bonds, size) { ends_are_within(result, size + offset) }
+  }
+
+  claim every a: Int { sockets_used(result, a) == sockets_used(bonds, a - offset) }
+  claim every a: Int {
+    every b: Int {
+      bond_count(result, a, b) == bond_count(bonds, a - offset, b - offset)
+        and order_between(result, a, b) == order_between(bonds, a - offset, b - offset)
+    }
+  }
+
+  bonds.map(bond => Bond { ..bond, from: bond.from + offset, to: bond.to + offset })
+}
+
 pub fn Molecule.add_bond(edit self, bond: Bond) {
   require @has_atom(bond.from) and @has_atom(bond.to) and bond.from != bond.to
   require @free_sockets(bond.from) >= bond.order and @free_sockets(bond.to) >= bond.order
+  proved require order_between(@bonds, bond.from, bond.to) == 0
+  proved require @open_sockets(bond.from) >= bond.order and @open_sockets(bond.to) >= bond.order
   claim @atoms == old @atoms
   claim every a: Int {
     every b: Int {
@@ -444,4 +523,16 @@ fn Molecule.add_hydrogen(edit self, atom: Int) {
 
   @atoms.push(Atom { piece: :hydrogen, step: @atoms[atom - 1].step })
   @bonds.push(Bond { from: atom, to: @atoms.size })
+}
+
+// No bond reaches a number that isn't an atom's.
+proof fn nothing_beyond(bonds: [Bond], atom_count: Int) {
+  require ends_are_within(bonds, atom_count)
+  claim every a: Int { 1 <= a <= atom_count or sockets_used(bonds, a) == 0 }
+  claim every a: Int {
+    every b: Int {
+      (1 <= a <= atom_count and 1 <= b <= atom_count)
+        or (bond_count(bonds, a, b) == 0 and order_between(bonds, a, b) == 0)
+    }
+  }
 }
