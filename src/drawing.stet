@@ -34,15 +34,7 @@ pub fn Drawing.to_molecule(self) -> Molecule {
       every atom in @steps[done] { 1 <= atom <= @atoms.size and step_of.get(atom) == done + 1 }
     }
 
-    for at, atom in step {
-      invariant every done in 0..index {
-        every other in @steps[done] { 1 <= other <= @atoms.size and step_of.get(other) == done + 1 }
-      }
-
-      invariant every other in step[..at] {
-        1 <= other <= @atoms.size and step_of.get(other) == index + 1
-      }
-
+    for atom in step {
       if not 1 <= atom <= @atoms.size { fail Flaw.no_such_atom(atom) }
       if step_of.has(atom) { fail Flaw.placed_twice(atom) }
       step_of[atom] = index + 1

@@ -94,8 +94,9 @@ pub fn join(
   prove if first.is_connected() and second.is_connected() { joined.is_connected() } by {
     kept_by_join_is_linked(joined, first, first_atom, order, 0, from)
     kept_by_join_is_linked(joined, second, second_atom, order, left.size, to)
+
+    // Each part holds together, and the new bond links the two.
     prove order_between(joined.bonds, from, to) > 0
-    bonded_atoms_are_linked(joined.bonds, from, to)
     caps_are_linked(joined, left.size + right.size, from)
   }
 

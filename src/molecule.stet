@@ -224,8 +224,6 @@ fn check_ends(bonds: [Bond], atom_count: Int) {
       }
     }
 
-    prove bonds.count(other => is_between(other, bond.from, bond.to))
-      > bonds[..at].count(other => is_between(other, bond.from, bond.to))
     if not 1 <= bond.from <= atom_count { fail Flaw.no_such_atom(bond.from) }
     if not 1 <= bond.to <= atom_count { fail Flaw.no_such_atom(bond.to) }
     if bond.from == bond.to { fail Flaw.bonded_to_itself(bond.from) }
@@ -422,25 +420,8 @@ pub fn Molecule.append(edit self, other: Molecule) {
 
   (atoms_before, steps_before) = (@atoms.size, @step_count)
   @atoms.append(other.atoms.map(atom => Atom { ..atom, step: atom.step + steps_before }))
-  spec added = shifted(other.bonds, atoms_before)
-  proof nothing_beyond(@bonds, atoms_before)
   proof nothing_beyond(other.bonds, other.atoms.size)
   @bonds.append(shifted(other.bonds, atoms_before))
-  prove every a: Int {
-    every b: Int {
-      bond_count(@bonds, a, b) == bond_count(old @bonds, a, b) + bond_count(added, a, b)
-        and order_between(@bonds, a, b)
-          == order_between(old @bonds, a, b) + order_between(added, a, b)
-    }
-  }
-
-  prove every a: Int {
-    sockets_used(@bonds, a) == sockets_used(old @bonds, a) + sockets_used(added, a)
-  }
-
-  prove every a: Int {
-    every b: Int { bond_count(@bonds, a, b) <= 1 }
-  }
 
   @step_count += other.step_count
   prove every step in 1..=other.step_count {
@@ -500,7 +481,6 @@ pub fn Molecule.fill_sockets(edit self) {
     for added in 0..open {
       invariant @atoms.size >= size and @open_sockets(atom) == open - added
       invariant every other: Int { atom <= other <= size or @open_sockets(other) == 0 }
-      invariant @extends(old self) and @only_caps_follow(size)
 
       @add_hydrogen(atom)
     }

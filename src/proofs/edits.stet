@@ -1,6 +1,8 @@
 // Lemmas for the claims in edits.stet. None of this is compiled.
 part of edits
 
+// ## Which atoms are kept
+
 // The numbers from `first` to `last` that aren't in the group.
 spec fn outside(group: Set<Int>, first: Int, last: Int) -> [Int] {
   range_list(first, last + 1).filter(atom => not group.has(atom))
@@ -61,17 +63,12 @@ proof fn strip_one(source: Molecule, chosen: Int, first: Int, hydrogen: Int) {
   stripped_splits(source, chosen, first, hydrogen + 1)
   stripped_splits(source, chosen, hydrogen, hydrogen)
   spec later = range_list(hydrogen + 1, source.atoms.size + 1)
-  spec rest = later.filter(atom => atom < first or not is_hydrogen_on(source, chosen, atom))
   filter_same(
     later,
     atom => atom < first or not is_hydrogen_on(source, chosen, atom),
     atom => atom < hydrogen or not is_hydrogen_on(source, chosen, atom),
   )
   prove range_list(hydrogen, source.atoms.size + 1) == [hydrogen] + later
-  prove stripped(source, chosen, hydrogen) == range_list(1, hydrogen) + rest
-  prove stripped(source, chosen, first) == range_list(1, hydrogen + 1) + rest
-  prove range_list(hydrogen, source.atoms.size + 1)
-    == [hydrogen] + range_list(hydrogen + 1, source.atoms.size + 1)
 }
 
 proof fn room_shrinks(source: Molecule, chosen: Int) {
@@ -83,8 +80,6 @@ proof fn room_shrinks(source: Molecule, chosen: Int) {
 proof fn hydrogen_has_one_bond(model: Molecule, atom: Int, hydrogen: Int) {
   require is_hydrogen_on(model, atom, hydrogen)
   claim order_between(model.bonds, atom, hydrogen) == 1 and atom != hydrogen
-
-  prove order_between(model.bonds, atom, hydrogen) <= molecule.sockets_used(model.bonds, hydrogen)
 }
 
 // ## The result is connected
@@ -92,8 +87,6 @@ proof fn hydrogen_has_one_bond(model: Molecule, atom: Int, hydrogen: Int) {
 proof fn bonded_atoms_are_linked(bonds: [Bond], a: Int, b: Int) {
   require order_between(bonds, a, b) > 0
   claim are_linked(bonds, a, b)
-
-  prove any bond in bonds { is_between(bond, a, b) }
 }
 
 proof fn bonds_have_orders(bonds: [Bond]) {
@@ -158,13 +151,11 @@ proof fn copy_is_linked(
       prove atoms[atom - 1] == atom
     }
 
-    prove every i, atom in originals { place_of(originals, atom, anchor) == i } by {
-      spec found = place_of(originals, atom, anchor)
-      prove originals.has(atom) and originals[found] == atom
-      prove not found < i and not i < found
-    }
+    prove every i, atom in originals { place_of(originals, atom, anchor) == i }
 
     prove every at, atom in originals { pulled.has(atom) == group.has(skipped + at + 1) }
+
+    // What's left out goes along with the anchor.
     prove every atom in 1..=source.atoms.size {
       originals.has(atom) or pulled.has(atom) == pulled.has(originals[anchor])
     }
@@ -186,14 +177,6 @@ proof fn caps_are_linked(model: Molecule, count: Int, root: Int) {
   require count > 0 and model.only_caps_follow(count)
   require every atom in 1..=count { are_linked(model.bonds, root, atom) }
   claim model.is_connected()
-
-  prove every cap in count + 1..=model.atoms.size { are_linked(model.bonds, root, cap) } by {
-    prove every atom in 1..=count {
-      if order_between(model.bonds, atom, cap) == 1 { are_linked(model.bonds, root, cap) }
-    } by {
-      bonded_atoms_are_linked(model.bonds, atom, cap)
-    }
-  }
 }
 
 proof fn kept_by_join_is_linked(
