@@ -8,7 +8,7 @@ It needs Postgres 14 or later. Build it with `stet build`, and start it on an em
     export ADMIN_TOKEN=$(openssl rand -hex 16)
     DATABASE_URL=postgres://localhost/molecules tmp/main
 
-It listens on 127.0.0.1:8080, unless you set HOST or PORT. With the same ADMIN_TOKEN in another shell, try this:
+It listens on 127.0.0.1:8080, unless you set HOST or PORT. With the same ADMIN_TOKEN in another shell, try this, which needs curl and jq:
 
 ```sh
 api() { route=$1; shift; curl -s "127.0.0.1:8080$route" -H "Authorization: Bearer $ADMIN_TOKEN" "$@"; echo; }
@@ -69,19 +69,40 @@ A `molecule` has one of three types. Atoms are numbered from 1, and a bond's `or
 A list comes in pages of up to 100, so pass its `next` as `?after=`. A write that's sent again with the same `Idempotency-Key` header isn't done twice, apart from a request for a token. A refusal has an `error` in words, and usually a `code`. Its status is 400 for a malformed request, 422 for a molecule or a lesson that can't be made, and 409 for a conflict such as `kit_too_small`, `wrong_revision` or `in_use`.
 
 ## What's checked
-**Proved**
-- In every molecule that the program draws, joins, cuts or reads from the database, no atom has more bonds than sockets, and every bond joins two different atoms of that molecule.
+**Proved, of molecules**
+- In every molecule that the program draws, joins, cuts or reads from the database, no atom has more bonds than sockets, every bond joins two different atoms of that molecule, and two atoms have at most one bond.
 - The numbered steps that are made from a molecule place each of its pieces exactly once, and none is empty.
-- A join's result has exactly the two molecules' pieces, apart from hydrogen. A cut adds nothing but hydrogen. Neither leaves a socket open.
-- A molecule's pieces are counted exactly. Given those counts for a lesson's cards, so are the pieces that a kit lacks, and none is reported exactly when the kit is enough.
+- An accepted drawing's molecule has the pieces, bonds and steps that were drawn.
+- A join keeps both molecules whole, but for the fewest hydrogens that make room on the chosen atoms, highest-numbered first. The only bond between the two parts joins those atoms, and has the order that was asked for. It's refused exactly when an atom doesn't exist or can't be given the room.
+- A cut keeps exactly the atoms that don't come away with `remove`. It's refused exactly when there's no such bond, or the bond is in a ring.
+- After either, the atoms that are kept have their pieces, their order, their bonds with each other and the order of their steps. Every other atom is a new hydrogen, placed in the same step as the atom that it's on, and no socket is open.
+- Joining or cutting connected molecules gives a connected one, and every molecule that's handed over to be saved is connected.
+
+These proofs stop at the molecule in memory, and cover the calls that don't panic. Passing a request's cards and atoms to a join or a cut, and saving and loading the rows, are only tested.
+
+**Proved, of lessons and kits**
+- A molecule's pieces are counted exactly.
+- A teacher gets one verdict for each lesson on the page. Its `can_build` and `missing` are exactly right for the kit that was read, and for every card and copy that was read for that lesson.
+- Editing a card, a kit or a lesson, or publishing one, only succeeds if a check passes after its last write. That check passes only if every published lesson that it finds fits its kit, and says `kit_too_small` only of one that doesn't, with the true shortfall.
+- Only the handlers that src/main.stet lists can write the maker's cards, kits and lessons.
+
+A proof can't see what a SQL statement does. So finding the affected lessons and their cards is only tested, and so is that adding, deleting and withdrawing need no check. Postgres checks the rule itself, as below.
+
+**Proved, of privacy**
+- A request reaches teachers' kits only as the caller's own.
+- A teacher's request reaches lessons only as published ones, and a lesson's cards are read for a reply only once that lesson has been found among them.
+
+These say which of the functions in src/access.stet a request uses. They trust those functions' SQL conditions, and signing in. That no reply gives a secret away in some other way is only tested.
 
 **Checked at run time**
-- Each card is checked to be one connected molecule whenever its atoms are read, which includes before a change to it is committed.
-- At each commit, Postgres checks that a published lesson fits its kit, that a card's counts match its atoms, and that a bond's atoms are on its card.
+- A drawing, and a card that's read from the database, are checked against the molecule's rules, including that it's connected. A card is read back before a change to it is committed.
+- At each commit, whichever program wrote, Postgres checks that a published lesson fits its kit, and that every lesson has a card. It checks that a card's counts match its atoms, that no atom has more bonds than sockets, that a bond's atoms are on its card, and that no step is empty and no atom's number is skipped. It doesn't check that a card is connected.
 
 **Only tested**
-- Which atoms a join bonds, which group a cut removes, how both renumber the atoms and steps, and when they refuse. These are compared with a slow model on random molecules.
-- That a valid drawing is accepted and keeps its steps, and the wording of the instructions.
-- Saving and loading, finding the lessons that an edit affects, and edits that race.
-- Roles, and that teachers' kits are private.
+- Which edits are refused for a kit's sake and what teachers are told, through the routes and the database, against a plain model. Also edits that race.
+- That a valid drawing is accepted, the order of a result's new hydrogens, which refusal a join gets, and the wording of the instructions. Joins and cuts are also compared with a slow model on random molecules.
+- That a join or a cut leaves the stored cards that it copies as they were.
+- Roles, on every route.
+- That others get the same replies whether or not a teacher has a kit, and that a teacher gets the same ones whether a lesson is a draft, withdrawn or deleted. How long a reply takes isn't compared.
+- That Postgres gives each piece the same sockets as the program, and that the first release's data is migrated.
 - The largest cards and lessons, which test/largest.py sends to the built server.
