@@ -19,6 +19,7 @@ import ./my_kits
 import ./lessons
 import ./kits
 import ./cards
+import ./molecule_rows
 import ./pieces
 import ./plans
 import ./published
@@ -58,6 +59,11 @@ claim never uses access.editable_lessons except [
   lessons.delete_lesson,
   kits.delete_kit,
 ]
+
+// Atoms and bonds are only written from a whole Molecule, whose rules are proved.
+claim never uses access.editable_atoms except [molecule_rows.insert, molecule_rows.replace_all]
+claim never uses access.editable_bonds except [molecule_rows.insert]
+claim never uses molecule_rows.insert except [cards.add_card, cards.edit_card]
 
 // A teacher's kits are reached in one way, which takes the caller and adds their condition.
 claim never uses tables.OfMember.writable except [access.own_kits]
