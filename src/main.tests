@@ -60,6 +60,25 @@ test "only an admin hands out tokens, and a new token ends the last one" {
   })
 }
 
+test "the first admin gets no second token, since it couldn't end ADMIN_TOKEN" {
+  with_server(() => {
+    for caller in [admin(), add_account("ada", "admin")] {
+      expect is_refused(caller.post("/accounts/1/token", ""), 409, "token_is_a_setting")
+    }
+  })
+}
+
+test "a token that an earlier release gave the first admin stops working, and others don't" {
+  old_tokens: Sql = """
+    with first as (update account set token_hash = sha256('the-first-admins') where id = 1)
+    insert into account (name, role, token_hash) values ('ada', 'admin', sha256('another-admins'))
+    """
+  test_db.run(main, first_release(), inserts: [old_tokens], () => {
+    expect with_token("ada", "another-admins").get("/pieces").status() == 200
+    expect with_token("old", "the-first-admins").get("/pieces").status() == 401
+  })
+}
+
 // ## Pieces
 
 test "the catalog gives each piece's sockets" {
