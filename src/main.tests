@@ -60,6 +60,30 @@ test "only an admin hands out tokens, and a new token ends the last one" {
   })
 }
 
+test "every account has one token that works, and it's the last that it was given" {
+  with_server(() => {
+    // These are each account's tokens, oldest first, in the order of the accounts' ids.
+    var holders: List<List<TestClient>> = [[admin()]]
+    for role in Role.all { holders.push([add_account(role.name, role.name)]) }
+
+    for _ in 0..2 {
+      for at in 0..holders.size {
+        reply = admin().post("/accounts/{at + 1}/token", "")
+        if reply.status() == 201 {
+          holders[at].push(with_token("holder", reply.text_at("token")))
+        }
+
+        for tokens in holders {
+          expect tokens.map(client => client.get("/pieces").status())
+            == List.filled(tokens.size - 1, 401) + [200]
+        }
+      }
+    }
+
+    expect holders[1..].all(tokens => tokens.size == 3)
+  })
+}
+
 test "the first admin gets no second token, since it couldn't end ADMIN_TOKEN" {
   with_server(() => {
     for caller in [admin(), add_account("ada", "admin")] {
