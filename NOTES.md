@@ -17,6 +17,7 @@
 6. A teacher is told that their kit can build a lesson exactly when it can.
 7. Only authors change cards, kits and lessons, and nobody else sees or changes a teacher's own kits, or can tell that they exist.
 8. Only authors see a draft lesson.
+9. An account has at most one token that works.
 
 ## Other rules
 - A card is one connected molecule, with at most one bond between two atoms. A double or triple bond takes that many sockets at each end.

@@ -49,7 +49,7 @@ Every route but `GET /healthz` takes a bearer token. An account is a `teacher`, 
 
 | Route | Who | What it does |
 |-|-|-|
-| `POST /accounts`, `POST /accounts/:id/token` | admin | Adds an account, or gives it a token that ends its last one |
+| `POST /accounts`, `POST /accounts/:id/token` | admin | Adds an account, or gives it a token that ends its last one. Account 1 is refused one, since its token is ADMIN_TOKEN |
 | `GET /pieces` | teacher | Lists the pieces and their sockets |
 | `GET /cards`, `/kits` or `/lessons`, each also with `/:id` | teacher | Lists them, or shows one. Only authors see draft lessons |
 | `POST /cards` | author | Adds a card from `{name, molecule}` |
@@ -102,7 +102,7 @@ These say which of the functions in src/access.stet a request uses. They trust t
 - Which edits are refused for a kit's sake and what teachers are told, through the routes and the database, against a plain model. Also edits that race.
 - That a valid drawing is accepted, the order of a result's new hydrogens, which refusal a join gets, and the wording of the instructions. Joins and cuts are also compared with a slow model on random molecules.
 - That a join or a cut leaves the stored cards that it copies as they were.
-- Roles, on every route.
+- Roles, on every route, and that an account's earlier tokens stop working.
 - That others get the same replies whether or not a teacher has a kit, and that a teacher gets the same ones whether a lesson is a draft, withdrawn or deleted. How long a reply takes isn't compared.
 - That Postgres gives each piece the same sockets as the program, and that the first release's data is migrated.
 - The largest cards and lessons, which test/largest.py sends to the built server.

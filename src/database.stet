@@ -171,5 +171,15 @@ pub Migrations is db.Schema {
       "lesson",
       "exists (select 1 from lesson_card where lesson_card.lesson_id = lesson.id)",
     ).ignorable(),
+
+    // The first admin's token is ADMIN_TOKEN. A stored one would outlive a change of that setting.
+    db.step(
+      "first_admin_has_no_stored_token",
+      """
+        update account set token_hash = null where id = 1;
+        alter table account add constraint first_admin_has_no_stored_token
+          check (id <> 1 or token_hash is null)
+        """,
+    ).ignorable(),
   ]
 }

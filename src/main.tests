@@ -100,6 +100,7 @@ test "a token that an earlier release gave the first admin stops working, and ot
   test_db.run(main, first_release(), inserts: [old_tokens], () => {
     expect with_token("ada", "another-admins").get("/pieces").status() == 200
     expect with_token("old", "the-first-admins").get("/pieces").status() == 401
+    expect not commits(["update account set token_hash = sha256('a-new-one') where id = 1"])
   })
 }
 
