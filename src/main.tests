@@ -7,7 +7,7 @@ import tasks
 import server/access_test { Customer }
 import server/db { Schema }
 import server/request_search
-import server/scenarios { Reply, TestClient, anonymous, as_user, kill, start }
+import server/scenarios { Reply, TestClient, anonymous, as_user, kill, start, wait }
 import server/test_db
 import server/two_worlds
 import ./molecule { Bond }
@@ -640,6 +640,34 @@ test "two requests at once can't take an account past its quota of kits" {
     expect tasks.map_index(2, _ => admin().post("/my-kits", kit(1, 4)).status()).sorted()
       == [201, 409]
     expect add_account("tom", "teacher").post("/my-kits", kit(1, 4)).status() == 201
+  })
+}
+
+fn with_key(client: TestClient, key: Str) -> TestClient {
+  client.with_header("idempotency-key", key)
+}
+
+test "a teacher can fill, edit and clear their whole quota, but can't go on saving without end" {
+  set_time_limit(5m)
+  with_server(() => {
+    (tom, una) = (add_account("tom", "teacher"), add_account("una", "teacher"))
+    ids = List.filled_by(200, _ => tom.post("/my-kits", kit(1, 4)).int_at("id"))
+    for id in ids { expect tom.put("/my-kits/{id}", kit(2, 6)).status() == 200 }
+    for id in ids[1..] { expect tom.delete("/my-kits/{id}").status() == 204 }
+
+    own = "/my-kits/{ids[0]}"
+    for save in 600..=1_000 {
+      expect with_key(tom, "{save}").put(own, kit(save, 0)).status() == 200
+    }
+
+    expect with_key(tom, "one more").put(own, kit(0, 0)).status() == 429
+
+    // They can still read, nobody else is held up, and they can save again later.
+    expect tom.get(own).int_at("pieces.carbon") == 1_000
+      and tom.get("{own}/lessons").status() == 200
+    expect una.post("/my-kits", kit(1, 4)).status() == 201
+    wait(61m)
+    expect with_key(tom, "one more").put(own, kit(0, 0)).status() == 200
   })
 }
 
