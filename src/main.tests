@@ -671,6 +671,42 @@ test "a teacher can fill, edit and clear their whole quota, but can't go on savi
   })
 }
 
+// This counts the rows of every table, including the library's and any that are added later.
+fn count_all_rows() -> Int {
+  test_db.rows("""
+    select (xpath('//count/text()',
+      query_to_xml('select count(*) from ' || quote_ident(tablename), false, false, '')))[1]::text
+    from pg_tables where schemaname = current_schema()
+    """)
+    .sum(row => row[0]?.to_int() else panic("each row is a count"))
+}
+
+type FloodSeed = u8 where it < 3
+
+test "whatever saves a teacher sends at once, they add a bounded number of rows" (seed: FloodSeed) {
+  set_time_limit(5m)
+  with_server(() => {
+    tom = add_account("tom", "teacher")
+    before = count_all_rows()
+    _ = tasks.map_index(3, sender => {
+      var rng = random.new(u64(seed) * 3 + u64(sender)), ids = List<Int>()
+      for save in 0..450 {
+        client = with_key(tom, "{sender} {save}")
+        reply = match if ids.is_empty() { 0 } else { rng.below(3) } {
+          0 => client.post("/my-kits", kit(1, 4))
+          1 => client.put("/my-kits/{ids[0]}", kit(save, 0))
+          else => client.delete("/my-kits/{ids.remove(0)}")
+        }
+
+        if reply.status() == 201 { ids.push(reply.int_at("id")) }
+      }
+    })
+
+    // These are a reply for each of an hour's saves, and the kits that are left.
+    expect count_all_rows() - before == 1_000 + test_db.rows("select id from teacher_kit").size
+  })
+}
+
 // ## A plain model of lessons and kits
 // The proofs can't see which rows a statement finds, so this compares those with a model. Each of
 // its cards is a row of carbons, so a card or a kit is just a number of those.
