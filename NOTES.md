@@ -32,4 +32,5 @@
 - One piece never stands in for another, even of the same element. A card that a lesson lists twice is built twice.
 - A teacher's kit is compared with every published lesson, whichever kit it was written for. Not even an admin can list another account's kits.
 - A teacher's kit gets a random id of up to 15 digits, so that it says nothing about other people's kits. Kits that were given an id in sequence keep it. They're listed oldest first.
+- An account may send 1,000 requests an hour that add, edit or delete its own kits, to each copy of the server. More get 429. Authors' writes to the maker's cards, kits and lessons have no such limit.
 - The limits are 2,000 atoms on a card, 100 cards in a lesson, 1,000 copies of each, a million of a piece in a kit, 200 kits of one's own, and 200 characters in a name.

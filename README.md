@@ -66,7 +66,7 @@ A `molecule` has one of three types. Atoms are numbered from 1, and a bond's `or
 - **`join`** copies two cards, and makes a bond of the given `order` between an atom of each. It takes hydrogens off those atoms to make room.
 - **`cut`** copies a card, breaks the bond between `keep` and `remove`, and drops everything on the side of `remove`. Hydrogens fill the gap.
 
-A list comes in pages of up to 100, so pass its `next` as `?after=`. A write that's sent again with the same `Idempotency-Key` header isn't done twice, apart from a request for a token. A refusal has an `error` in words, and usually a `code`. Its status is 400 for a malformed request, 422 for a molecule or a lesson that can't be made, and 409 for a conflict such as `kit_too_small`, `wrong_revision` or `in_use`.
+A list comes in pages of up to 100, so pass its `next` as `?after=`. A write that's sent again with the same `Idempotency-Key` header isn't done twice, apart from a request for a token. A refusal has an `error` in words, and usually a `code`. Its status is 400 for a malformed request, 422 for a molecule or a lesson that can't be made, 409 for a conflict such as `kit_too_small`, `wrong_revision` or `in_use`, and 429 for too many saves of one's own kits.
 
 ## What's checked
 **Proved, of molecules**
@@ -104,5 +104,6 @@ These say which of the functions in src/access.stet a request uses. They trust t
 - That a join or a cut leaves the stored cards that it copies as they were.
 - Roles, on every route, and that an account's earlier tokens stop working.
 - That others get the same replies whether or not a teacher has a kit, and that a teacher gets the same ones whether a lesson is a draft, withdrawn or deleted. How long a reply takes isn't compared.
+- That a teacher's saves can only add so many rows in an hour.
 - That Postgres gives each piece the same sockets as the program, and that the first release's data is migrated.
 - The largest cards and lessons, which test/largest.py sends to the built server.

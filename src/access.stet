@@ -6,6 +6,7 @@ import keys
 import sql { Row }
 import server/auth
 import server/http { Staff }
+import server/rate
 import server/row_ids
 import server/tables
 import server/verbs
@@ -25,6 +26,21 @@ pub Author is verbs.Caller<Text> {
   role = Int(Role.author)
   fn admit(take _by: http.SignedIn<Text>, _given: (), edit _tx: verbs.NoDatabase) -> Author {
     Author {}
+  }
+}
+
+// Anyone who's saving a kit of their own. A save's reply may be stored for a day, in case it's
+// repeated, so the quota of kits doesn't bound what they store.
+pub check KitOwner { user: http.SignedIn<Text> }
+
+// That's enough to add, edit and delete a whole quota of kits.
+const own_kit_saves = rate.Rate { name: "own_kit_saves", n: 1_000, per: 1h }
+
+pub KitOwner is verbs.Caller<Text> {
+  checks = ["save_rate"]
+  fn enter(by: http.SignedIn<Text>, _request: http.Request) { rate.enforce(own_kit_saves, by.id) }
+  fn admit(take by: http.SignedIn<Text>, _given: (), edit _tx: verbs.NoDatabase) -> KitOwner {
+    KitOwner { user: by }
   }
 }
 
@@ -140,10 +156,18 @@ pub TeacherKits is row_ids.Table {
   fn column() -> row_ids.Column { TeacherKits.whole().ids_in("id") }
 }
 
-pub fn own_kits(teacher: http.SignedIn<Text>) -> sql.Writable<TeacherKits> {
-  claim before tables.OfMember.writable<TeacherKits>(owner, _) {
+pub fn own_kits(teacher: http.SignedIn<Text>) -> sql.Rows<TeacherKits> {
+  claim before tables.OfMember.readable<TeacherKits>(owner, _) {
     teacher.owner() returns caller and identical(owner, caller)
   }
 
-  TeacherKits.writable(teacher.owner())
+  TeacherKits.readable(teacher.owner())
+}
+
+pub fn editable_own_kits(teacher: KitOwner) -> sql.Writable<TeacherKits> {
+  claim before tables.OfMember.writable<TeacherKits>(owner, _) {
+    teacher.user.owner() returns caller and identical(owner, caller)
+  }
+
+  TeacherKits.writable(teacher.user.owner())
 }

@@ -65,9 +65,9 @@ claim never uses access.editable_atoms except [molecule_rows.insert, molecule_ro
 claim never uses access.editable_bonds except [molecule_rows.insert]
 claim never uses molecule_rows.insert except [cards.add_card, cards.edit_card]
 
-// A teacher's kits are reached in one way, which takes the caller and adds their condition.
-claim never uses tables.OfMember.writable except [access.own_kits]
-claim never uses tables.OfMember.readable
+// A teacher's kits are reached in two ways, which take the caller and add their condition.
+claim never uses tables.OfMember.readable except [access.own_kits]
+claim never uses tables.OfMember.writable except [access.editable_own_kits]
 claim never uses owned.Whole.for_staff except [access.accounts]
 
 // These are the only readers of lessons' cards. The two that a teacher can reach each claim that

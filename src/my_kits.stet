@@ -8,7 +8,7 @@ import server/http { Created, SignedIn }
 import server/row
 import server/row_ids { Id }
 import server/verbs { Verbs }
-import ./access { TeacherKits }
+import ./access { KitOwner, TeacherKits }
 import ./inputs { NewKit, Paging }
 import ./pieces { Counts, Piece }
 import ./plans
@@ -41,8 +41,8 @@ fn show_kit(teacher: SignedIn<Text>, edit tx: Tx, id: Int) -> Kit {
   error.found(tx.find<Kit>(access.own_kits(teacher), id))
 }
 
-fn add_kit(teacher: SignedIn<Text>, edit tx: Tx, new: NewKit) -> Created<Kit> {
-  kits = access.own_kits(teacher)
+fn add_kit(teacher: KitOwner, edit tx: Tx, new: NewKit) -> Created<Kit> {
+  kits = access.editable_own_kits(teacher)
   if row.required(tx.one<Int>("select count(*) from {kits}")) >= max_kits {
     fail error.conflict("an account can't have more than {max_kits} kits", "too_many_kits")
   }
@@ -56,15 +56,16 @@ fn add_kit(teacher: SignedIn<Text>, edit tx: Tx, new: NewKit) -> Created<Kit> {
   )
 }
 
-fn replace_kit(teacher: SignedIn<Text>, edit tx: Tx, id: Int, new: NewKit) -> Kit {
+fn replace_kit(teacher: KitOwner, edit tx: Tx, id: Int, new: NewKit) -> Kit {
   error.found(tx.execute_one<Kit>("""
-    update {access.own_kits(teacher)} set name = {new.name}, pieces = {json.AsText(new.pieces)}
+    update {access.editable_own_kits(teacher)}
+    set name = {new.name}, pieces = {json.AsText(new.pieces)}
     where id = {id} returning *
     """))
 }
 
-fn delete_kit(teacher: SignedIn<Text>, edit tx: Tx, id: Int) {
-  tx.must_change("delete from {access.own_kits(teacher)} where id = {id}")
+fn delete_kit(teacher: KitOwner, edit tx: Tx, id: Int) {
+  tx.must_change("delete from {access.editable_own_kits(teacher)} where id = {id}")
 }
 
 // `card` narrows the answer to the lessons that a change to that card affects.
