@@ -29,6 +29,9 @@ pub Author is verbs.Caller<Text> {
   }
 }
 
+// A teacher is never taken for an author. The claims on who reaches which rows rest on this.
+claim Int(Role.teacher) < Int(Role.author) and Int(Role.teacher) < Author.role
+
 // Anyone who's saving a kit of their own. A save's reply may be stored for a day, in case it's
 // repeated, so the quota of kits doesn't bound what they store.
 pub check KitOwner { user: http.SignedIn<Text> }

@@ -68,7 +68,14 @@ claim never uses molecule_rows.insert except [cards.add_card, cards.edit_card]
 // A teacher's kits are reached in two ways, which take the caller and add their condition.
 claim never uses tables.OfMember.readable except [access.own_kits]
 claim never uses tables.OfMember.writable except [access.editable_own_kits]
+claim never uses tables.OfMember.as_parents
+claim never uses tables.OfMember.readable_of_members
+
+// A table's `whole` has every row, whoever may see it. It's only for admins' accounts, signing in,
+// and the library's check of ids. package.stet rules out its opt-outs, such as `shared`.
 claim never uses owned.Whole.for_staff except [access.accounts]
+claim never uses owned.Whole.find_by_token except [access.sign_in]
+claim never uses owned.Whole.due_when
 
 // These are the only readers of lessons' cards. The two that a teacher can reach each claim that
 // they read just those of a lesson that they have found among the ones that the caller may see.
