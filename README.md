@@ -72,7 +72,7 @@ A list comes in pages of up to 100, so pass its `next` as `?after=`. A write tha
 **Proved, of molecules**
 - In every molecule that the program draws, joins, cuts or reads from the database, no atom has more bonds than sockets, every bond joins two different atoms of that molecule, and two atoms have at most one bond.
 - The numbered steps that are made from a molecule place each of its pieces exactly once, and none is empty.
-- An accepted drawing's molecule has the pieces, bonds and steps that were drawn.
+- An accepted drawing's steps place each piece exactly once, and its molecule has the pieces, bonds and steps that were drawn.
 - A join keeps both molecules whole, but for the fewest hydrogens that make room on the chosen atoms, highest-numbered first. The only bond between the two parts joins those atoms, and has the order that was asked for. It's refused exactly when an atom doesn't exist or can't be given the room.
 - A cut keeps exactly the atoms that don't come away with `remove`. It's refused exactly when there's no such bond, or the bond is in a ring.
 - After either, the atoms that are kept have their pieces, their order, their bonds with each other and the order of their steps. Every other atom is a new hydrogen, placed in the same step as the atom that it's on, and no socket is open.

@@ -28,13 +28,26 @@ pub fn Drawing.to_molecule(self) -> Molecule {
     }
   }
 
+  // A drawing that leaves a piece out of its steps, or places one twice, is never accepted.
+  claim if succeeds {
+    every atom in 1..=@atoms.size { times_placed(@steps, atom) == 1 }
+  }
+
   var step_of = Map<Int, Int>()
   for index, step in @steps {
+    invariant every atom: Int {
+      times_placed(@steps[..index], atom) == Int(step_of.has(atom))
+    }
+
     invariant every done in 0..index {
       every atom in @steps[done] { 1 <= atom <= @atoms.size and step_of.get(atom) == done + 1 }
     }
 
-    for atom in step {
+    for at, atom in step {
+      invariant every other: Int {
+        times_placed(@steps[..index], other) + step[..at].count_of(other) == Int(step_of.has(other))
+      }
+
       if not 1 <= atom <= @atoms.size { fail Flaw.no_such_atom(atom) }
       if step_of.has(atom) { fail Flaw.placed_twice(atom) }
       step_of[atom] = index + 1
