@@ -71,7 +71,7 @@ A list comes in pages of up to 100, so pass its `next` as `?after=`. A write tha
 ## What's checked
 **Proved, of molecules**
 - In every molecule that the program draws, joins, cuts or reads from the database, no atom has more bonds than sockets, every bond joins two different atoms of that molecule, and two atoms have at most one bond.
-- The numbered steps that are made from a molecule place each of its pieces exactly once, and none is empty.
+- The `steps` that a card shows place each of its pieces exactly once, and none is empty. Its `instructions` are written separately, and are only tested.
 - An accepted drawing's steps place each piece exactly once, and its molecule has the pieces, bonds and steps that were drawn.
 - A join keeps both molecules whole, but for the fewest hydrogens that make room on the chosen atoms, highest-numbered first. The only bond between the two parts joins those atoms, and has the order that was asked for. It's refused exactly when an atom doesn't exist or can't be given the room.
 - A cut keeps exactly the atoms that don't come away with `remove`. It's refused exactly when there's no such bond, or the bond is in a ring.
@@ -100,7 +100,7 @@ These say which of the functions in src/access.stet a request uses. They trust t
 
 **Only tested**
 - Which edits are refused for a kit's sake and what teachers are told, through the routes and the database, against a plain model. Also edits that race.
-- That a valid drawing is accepted, the order of a result's new hydrogens, which refusal a join gets, and the wording of the instructions. Joins and cuts are also compared with a slow model on random molecules.
+- That a valid drawing is accepted, the order of a result's new hydrogens, which refusal a join gets, and that the instructions take each piece and make each bond once. Joins and cuts are also compared with a slow model on random molecules.
 - That a join or a cut leaves the stored cards that it copies as they were.
 - Roles, on every route, and that an account's earlier tokens stop working.
 - That others get the same replies whether or not a teacher has a kit, and that a teacher gets the same ones whether a lesson is a draft, withdrawn or deleted. How long a reply takes isn't compared.

@@ -1,3 +1,5 @@
+import random
+
 fn formaldehyde(steps: [List<Int>]) -> Drawing {
   Drawing {
     atoms: [:carbon, :oxygen, :hydrogen, :hydrogen],
@@ -39,4 +41,53 @@ test "steps are accepted exactly when they share the atoms out" {
   } else {
     expect drawn.to_molecule() fails _
   }
+}
+
+// A row of bonded atoms, which are shared out among the steps at random.
+fn random_row(edit rng: random.Rng, size: Size) -> Drawing {
+  var numbers = List.filled_by(size, at => at + 1)
+  rng.shuffle(edit numbers)
+
+  var steps = List.filled(1 + rng.below(size), List<Int>())
+  for at, atom in numbers {
+    steps[if at < steps.size { at } else { rng.below(steps.size) }].push(atom)
+  }
+
+  rng.shuffle(edit numbers)
+  Drawing {
+    atoms: List.filled_by(size, _ => [Piece.sulfur_6, :carbon, :nitrogen_4][rng.below(3)]),
+    bonds: List.filled_by(size - 1, at => Bond { from: numbers[at], to: numbers[at + 1] }),
+    steps,
+  }
+}
+
+// Reads the atom's number from the end of a phrase such as "carbon C12".
+fn number_in(phrase: Str) -> Int {
+  last_word = phrase.cut_last(' ').1 else phrase
+  last_word.bytes.filter(byte => byte.is_digit()).to_int() else panic("the phrase names an atom")
+}
+
+type RowSize = Int where 1 <= it <= 150
+
+test "a pupil who follows the instructions builds what was drawn" (seed: u64, size: RowSize) {
+  var rng = random.new(seed)
+  drawn = random_row(edit rng, size)
+  var steps = List<List<Int>>(), in_hand = Set<Int>(), made = List<(Int, Int)>()
+  for at, text in instructions(drawn.to_molecule()) {
+    (takes, connects) = text.trim_prefix("Step {at + 1}: Take ").cut_text(" Connect ")
+    phrases = takes.split_text(", ").list()
+    expect phrases.all(phrase => phrase.starts_with("{drawn.atoms[number_in(phrase) - 1]} "))
+    steps.push(phrases.map(phrase => number_in(phrase)))
+    in_hand.extend(steps[at])
+
+    for phrase in (connects else continue).split_text(", ") {
+      [from, to] =
+        phrase.split_text(" to ").map(end => number_in(end)) else panic("it has two ends")
+      expect in_hand.has(from) and in_hand.has(to)
+      made.push((from, to))
+    }
+  }
+
+  expect steps == drawn.steps.map(step => step.sorted())
+  expect made.sorted() == drawn.bonds.map(bond => (bond.from, bond.to)).sorted()
 }
