@@ -836,6 +836,9 @@ fn set_up_teacher(name: Str) -> Customer {
     _ = author.patch("/cards/{made}", "\{\"revision\":1,\"name\":\"Remade\",\"molecule\":{recipe}}")
   }
 
+  diazene: Str = `{"type":"draw","atoms":["hydrogen","nitrogen","nitrogen","hydrogen"],"bonds":[{"from":1,"to":2,"order":1},{"from":2,"to":3,"order":2},{"from":3,"to":4,"order":1}],"steps":[[1,2],[3,4]]}`
+  _ = edit_card(author, add_card(author, diazene), diazene)
+
   _ = author.put("/kits/{author.post("/kits", kit(1, 4)).int_at("id")}", kit(2, 6))
   _ = author.delete("/cards/{spare}")
   draft = author.post("/lessons", lesson(1, [(card, 1)])).int_at("id")
@@ -882,6 +885,49 @@ test "teachers are kept apart, and change nothing of the maker's" {
     ],
     read_rows: test_db.rows,
   )
+}
+
+// The test above reports that it didn't see every kind of recipe work.
+test "a teacher can't save a card by any recipe that an author can" {
+  with_catalog(() => {
+    (ann, tom) = (add_account("ann", "author"), add_account("tom", "teacher"))
+    for recipe in [copy water, doubled(2), cut(2, 1, 5)] {
+      id = add_card(ann, recipe)
+      before = saved_rows()
+      expect post_card(tom, recipe).status() == 403 and edit_card(tom, id, recipe).status() == 403
+      expect saved_rows() == before
+      expect edit_card(ann, id, recipe).status() == 200
+    }
+  })
+}
+
+test "deleting a card changes and shows nothing else, and a teacher can't do it" {
+  with_catalog(() => {
+    (ann, tom) = (add_account("ann", "author"), add_account("tom", "teacher"))
+    _ = tom.post("/my-kits", kit(1, 4))
+    in_draft = add_card(ann, water)
+    _ = ann.post("/lessons", lesson(1, [(in_draft, 1)]))
+    before = saved_rows()
+    spare = add_card(ann, methane)
+
+    // A refusal that named the draft would give it away.
+    refusals = [spare, in_draft, 1, 99].map(id => tom.delete("/cards/{id}"))
+    expect refusals.all(reply => reply.status() == 403 and reply.body == refusals[0].body)
+
+    deleted = ann.delete("/cards/{spare}")
+    expect deleted.status() == 204 and deleted.body.is_empty()
+    expect saved_rows() == before
+  })
+}
+
+fn saved_rows() -> List<List<Text?>> {
+  test_db.rows("""
+    select account::text from account union all select teacher_kit::text from teacher_kit
+    union all select kit::text from kit union all select card::text from card
+    union all select atom::text from atom union all select bond::text from bond
+    union all select lesson::text from lesson union all select lesson_card::text from lesson_card
+    order by 1
+    """)
 }
 
 // A search takes about 20 seconds, so all 128 of the library's seeds would take too long.
