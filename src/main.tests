@@ -7,7 +7,7 @@ import tasks
 import server/access_test { Customer }
 import server/db { Schema }
 import server/request_search
-import server/scenarios { Reply, TestClient, anonymous, as_user, kill, start, wait }
+import server/scenarios { Reply, TestClient, anonymous, as_user, kill, set_peer, start, wait }
 import server/test_db
 import server/two_worlds
 import ./molecule { Bond }
@@ -29,6 +29,10 @@ fn first_release() -> List<db.Step> { copy database.Migrations.steps[..10] }
 
 fn with_token(name: Str, token: Str) -> TestClient {
   as_user(name).with_header("authorization", "Bearer {token}")
+}
+
+fn with_key(client: TestClient, key: Str) -> TestClient {
+  client.with_header("idempotency-key", key)
 }
 
 fn admin() -> TestClient { with_token("admin", admin_token) }
@@ -174,7 +178,7 @@ test "a drawing that breaks a rule is refused, and says why" {
 // This runs many times, and loses a different reply inside `simulate` each time.
 test "a retry doesn't add a card twice, even if a reply is lost" {
   with_server(() => {
-    client = admin().with_header("idempotency-key", "k")
+    client = with_key(admin(), "k")
     _ = simulate(only: [:lost_reply], () => post_card(client, methane))
     expect post_card(client, methane).int_at("molecule.atoms.size") == 5
     expect admin().get("/cards").int_at("items.size") == 1
@@ -284,6 +288,16 @@ test "a card is joined, cut and renamed in place, and its copies stay as they we
     expect admin().delete("/cards/{id}").status() == 204
     expect edit_card(admin(), id, water).status() == 404
     expect admin().get("/cards/2").body == made_from_it.body
+  })
+}
+
+test "a retry doesn't join a card in place twice, even if a reply is lost" {
+  with_server(() => {
+    (id, client) = (add_card(admin(), methane), with_key(admin(), "k"))
+    _ = simulate(only: [:lost_reply], () => edit_card(client, id, doubled(id)))
+    retried = edit_card(client, id, doubled(id))
+    expect retried.int_at("revision") == 2 and retried.int_at("pieces.carbon") == 2
+    expect admin().get("/cards/{id}").body == retried.body
   })
 }
 
@@ -643,10 +657,6 @@ test "two requests at once can't take an account past its quota of kits" {
   })
 }
 
-fn with_key(client: TestClient, key: Str) -> TestClient {
-  client.with_header("idempotency-key", key)
-}
-
 test "a teacher can fill, edit and clear their whole quota, but can't go on saving without end" {
   set_time_limit(5m)
   with_server(() => {
@@ -704,6 +714,22 @@ test "whatever saves a teacher sends at once, they add a bounded number of rows"
 
     // These are a reply for each of an hour's saves, and the kits that are left.
     expect count_all_rows() - before == 1_000 + test_db.rows("select id from teacher_kit").size
+  })
+}
+
+test "while the database is down, a teacher isn't told that their token or kit is gone" {
+  with_server(() => {
+    tom = add_account("tom", "teacher")
+    _ = add_published(add_kit(kit(1, 4)), [(add_card(admin(), methane), 1)])
+    own = "/my-kits/{tom.post("/my-kits", kit(1, 4)).int_at("id")}"
+
+    set_peer("sql", :down)
+    expect tom.get("{own}/lessons").status() == 503 and tom.put(own, kit(0, 0)).status() == 503
+    expect admin().get("/cards/1").status() == 503
+
+    set_peer("sql", :ok)
+    wait(1m)
+    expect buildable(tom.get("{own}/lessons")) == [1]
   })
 }
 
