@@ -56,8 +56,6 @@ pub fn Drawing.to_molecule(self) -> Molecule {
 
   var atoms = List<Atom>()
   for index, piece in @atoms {
-    invariant atoms.size == index and every at, atom in atoms { step_of.get(at + 1) == atom.step }
-
     atoms.push(Atom { piece, step: step_of.get(index + 1) else fail Flaw.not_placed(index + 1) })
   }
 

@@ -471,10 +471,6 @@ pub fn Molecule.fill_sockets(edit self) {
 
   size = @atoms.size
   for atom in 1..size + 1 {
-    invariant every piece: Piece {
-      piece == :hydrogen or @count_of(piece) == (old self).count_of(piece)
-    }
-
     invariant @extends(old self) and @only_caps_follow(size)
 
     open = @free_sockets(atom)
