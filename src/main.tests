@@ -956,7 +956,7 @@ fn saved_rows() -> List<List<Text?>> {
     """)
 }
 
-// A search takes about 20 seconds, so all 128 of the library's seeds would take too long.
+// A search takes about 40 seconds, so all 128 of the library's seeds would take too long.
 type Seed = u8 where it < 16
 
 test "no run of requests breaks a rule or gets a 500" (seed: Seed) {
