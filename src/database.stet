@@ -181,5 +181,16 @@ pub Migrations is db.Schema {
           check (id <> 1 or token_hash is null)
         """,
     ).ignorable(),
+
+    // Lessons that are already saved have one stage.
+    db.step(
+      "add_stages",
+      """
+        alter table lesson_card
+          add stage integer not null default 1,
+          add until integer not null default 1,
+          add constraint stages_are_in_order check (1 <= stage and stage <= until and until <= 100)
+        """,
+    ),
   ]
 }

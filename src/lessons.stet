@@ -10,8 +10,9 @@ import server/verbs { Verbs }
 import ./access { Author, Lessons }
 import ./inputs { Name, Paging }
 import ./pieces { Counts, Piece }
-import ./plans { Entry }
+import ./plans
 import ./published
+import ./schedule { Entry, Flaw, NewEntry, Schedule }
 import ./supply
 
 pub fn add_routes(edit router: http.Router<Text>) {
@@ -38,7 +39,7 @@ data Lesson is Json {
   missing: Map<Piece, Int>,
 }
 
-type Entries = List<Entry> where 1 <= it.size <= 100, "must list 1 to 100 cards"
+type Entries = List<NewEntry> where 1 <= it.size <= 100, "must list 1 to 100 cards"
 data NewLesson is Json { title: Name, kit: Int, cards: Entries }
 
 fn list_lessons(user: SignedIn<Text>, paging: Paging) -> Page<Summary> {
@@ -54,6 +55,7 @@ fn show_lesson(user: SignedIn<Text>, edit tx: Tx, id: Int) -> Lesson {
 }
 
 fn add_lesson(author: Author, edit tx: Tx, new: NewLesson) -> Created<Lesson> {
+  schedule = new.schedule()
   check_references(edit tx, new)
   lessons = access.editable_lessons(author)
   id = row.required(
@@ -61,7 +63,7 @@ fn add_lesson(author: Author, edit tx: Tx, new: NewLesson) -> Created<Lesson> {
       "insert into {lessons} (title, kit_id) values ({new.title}, {new.kit}) returning id"
     )
   )
-  plans.save(author, edit tx, id, new.cards)
+  plans.save(author, edit tx, id, schedule)
   Created(load_lesson(edit tx, lessons.read_only(), id))
 }
 
@@ -70,10 +72,11 @@ fn replace_lesson(author: Author, edit tx: Tx, id: Int, new: NewLesson) -> Lesso
     after Db.write returned _ { published.check_lesson(_, id) returned _ }
   }
 
+  schedule = new.schedule()
   check_references(edit tx, new)
   lessons = access.editable_lessons(author)
   tx.must_change("update {lessons} set title = {new.title}, kit_id = {new.kit} where id = {id}")
-  plans.save(author, edit tx, id, new.cards)
+  plans.save(author, edit tx, id, schedule)
   published.check_lesson(edit tx, id)
   load_lesson(edit tx, lessons.read_only(), id)
 }
@@ -97,6 +100,21 @@ fn withdraw(author: Author, edit tx: Tx, id: Int) -> Lesson {
 
 fn delete_lesson(author: Author, edit tx: Tx, id: Int) {
   tx.must_change("delete from {access.editable_lessons(author)} where id = {id}")
+}
+
+fn NewLesson.schedule(self) -> Schedule {
+  Schedule(@cards.map(entry => entry.with_defaults())) catch flaw {
+    fail error.new(422, describe(flaw), "bad_stages")
+  }
+}
+
+fn describe(flaw: Flaw) -> error.Sentence {
+  match flaw {
+    :builds_nothing(stage) => "stage {stage} builds nothing"
+    :ends_before_built(until, stage) =>
+      "until {until} is before its entry's stage, which is {stage}"
+    :ends_after_last(until, last) => "until {until} is after the last stage, which is {last}"
+  }
 }
 
 // The foreign keys would refuse these too, but wouldn't say which id is wrong.

@@ -354,7 +354,8 @@ test "a lesson shows what it needs and what its kit lacks, as its cards change" 
   with_server(() => {
     (gas, liquid) = (add_card(admin(), methane), add_card(admin(), water))
     added = admin().post("/lessons", lesson(add_kit(kit(2, 9)), [(liquid, 1), (gas, 2)]))
-    expect added.json_at("cards") == `[{"card":2,"copies":1},{"card":1,"copies":2}]`
+    expect added.json_at("cards")
+      == `[{"card":2,"copies":1,"stage":1,"until":1},{"card":1,"copies":2,"stage":1,"until":1}]`
     expect added.json_at("needs") == `{"hydrogen":10,"carbon":2,"oxygen":1}`
     expect added.json_at("missing") == `{"hydrogen":1,"oxygen":1}`
 
@@ -730,6 +731,106 @@ test "while the database is down, a teacher isn't told that their token or kit i
     set_peer("sql", :ok)
     wait(1m)
     expect buildable(tom.get("{own}/lessons")) == [1]
+  })
+}
+
+// ## Stages
+
+// These are the ids that `with_classroom` gives its cards and its kit.
+const ch4 = 1
+const c2h6 = 2
+const c3h8 = 3
+const c4h10 = 4
+const o2 = 5
+const co2 = 6
+const h2o = 7
+const student_kit = 1
+
+// Draws one piece with some oxygens, each on a double bond.
+fn oxide(piece: Str, oxygens: Int) -> Text {
+  json.object()
+    .put("type", "draw")
+    .put("atoms", [copy piece] + List.filled(oxygens, copy "oxygen"))
+    .put("bonds", List.filled_by(oxygens, at => Bond { from: 1, to: at + 2, order: 2 }))
+    .put("steps", [List.filled_by(oxygens + 1, at => at + 1)])
+    .finish()
+}
+
+fn with_classroom(scene: fn()) {
+  with_server(() => {
+    _ = add_card(admin(), methane)
+    for shorter in [ch4, c2h6, c3h8] {
+      _ = add_card(admin(), join(atom_of(ch4, 1), atom_of(shorter, 1)))
+    }
+
+    for recipe in [oxide("oxygen", 1), oxide("carbon", 2), copy water] {
+      _ = add_card(admin(), recipe)
+    }
+
+    _ = add_kit(kit(12, 20, oxygen: 6, name: "Student"))
+    scene()
+  })
+}
+
+fn entry(card: Int, stage: Int, until: Int? = none, copies: Int = 1) -> Text {
+  fields = json.object().put("card", card).put("copies", copies).put("stage", stage)
+  if until is some(last) { fields.put("until", last).finish() } else { fields.finish() }
+}
+
+fn staged(entries: [Text], kit_id: Int = student_kit) -> Text {
+  "\{\"title\":\"A lesson\",\"kit\":{kit_id},\"cards\":[{entries.join(",")}]}"
+}
+
+fn post_lesson(body: Str) -> Reply { admin().post("/lessons", body) }
+
+test "entries keep their order, and stand for just their own stage unless they say otherwise" {
+  with_classroom(() => {
+    added = post_lesson(staged([entry(co2, 2, copies: 3), `{"card":1,"until":2}`, `{"card":7}`]))
+    expect added.json_at("cards")
+      == `[{"card":6,"copies":3,"stage":2,"until":2},{"card":1,"copies":1,"stage":1,"until":2},{"card":7,"copies":1,"stage":1,"until":1}]`
+    expect admin().get("/lessons/1").body == added.body
+  })
+}
+
+// Sends a lesson as a new one, and in place of draft 1.
+fn expect_bad_stages(body: Str, words: Str) {
+  before = saved_rows()
+  for reply in [post_lesson(body), admin().put("/lessons/1", body)] {
+    expect is_refused(reply, 422, "bad_stages") and reply.text_at("error") == words
+  }
+
+  expect saved_rows() == before
+}
+
+test "even a draft is refused an empty stage, or an until that's out of place" {
+  with_classroom(() => {
+    _ = post_lesson(staged([entry(ch4, 1)]))
+    expect_bad_stages(staged([entry(ch4, 1), entry(o2, 3)]), "stage 2 builds nothing")
+    expect_bad_stages(staged([entry(ch4, 1, until: 3), entry(o2, 3)]), "stage 2 builds nothing")
+    expect_bad_stages(staged([entry(ch4, 2)]), "stage 1 builds nothing")
+    expect_bad_stages(
+      staged([entry(ch4, 1), entry(o2, 2, until: 1)]),
+      "until 1 is before its entry's stage, which is 2",
+    )
+    expect_bad_stages(
+      staged([entry(ch4, 1, until: 3), entry(o2, 2)]),
+      "until 3 is after the last stage, which is 2",
+    )
+    expect not commits(["update lesson_card set stage = 2"])
+  })
+}
+
+const not_stages: List<Text> = ["0", "101", "1.5", "-1", `"1"`, "null"]
+
+test "a stage or an until is a whole number from 1 to 100" {
+  with_classroom(() => {
+    for field in ["stage", "until"] {
+      for value in not_stages {
+        expect post_lesson(staged(["\{\"card\":1,\"{field}\":{value}}"])).status() == 400
+      }
+    }
+
+    expect post_lesson(staged(List.filled_by(100, at => entry(ch4, at + 1)))).status() == 201
   })
 }
 

@@ -1,17 +1,24 @@
 // A lesson's plan is the cards that it builds. Its needs are never stored, and are always worked
 // out from those cards as they are now.
-import json { Json }
+import json
 import sql { Row }
 import server/db { Tx }
 import ./access { Author }
 import ./pieces { Counts, Piece }
-import ./supply { Build, Copies }
-
-pub data Entry is Json { card: Int, copies: Copies = 1 }
+import ./schedule { Entry, Schedule }
+import ./supply { Build, Copies, Stage }
 
 pub type Plan { pub readonly entries: List<Entry> = [], pub readonly builds: List<Build> = [] }
 
-pub data EntryRow is Row { lesson_id: Int, position: Int, card_id: Int, copies: Copies }
+pub data EntryRow is Row {
+  lesson_id: Int,
+  position: Int,
+  card_id: Int,
+  copies: Copies,
+  stage: Stage,
+  until: Stage,
+}
+
 pub data LoadedRow is Row { entry: EntryRow, pieces: json.AsText<Counts> }
 
 // How many of a piece a lesson takes, over every copy of every card that these rows give it.
@@ -60,22 +67,19 @@ fn by_lesson(lesson_ids: [Int], rows: [LoadedRow]) -> Map<Int, Plan> {
     invariant add_up(plans, rows[..at])
 
     edit plan = plans[row.entry.lesson_id]
-    plan.entries.push(Entry { card: row.entry.card_id, copies: row.entry.copies })
-    plan.builds.push(Build { pieces: row.pieces.value, copies: row.entry.copies })
+    EntryRow { card_id, copies, stage, until, .. } = row.entry
+    plan.entries.push(Entry { card: card_id, copies, stage, until })
+    plan.builds.push(Build { pieces: row.pieces.value, copies })
   }
 
   plans
 }
 
-pub fn save(author: Author, edit tx: Tx, lesson_id: Int, entries: [Entry]) {
+pub fn save(author: Author, edit tx: Tx, lesson_id: Int, schedule: Schedule) {
   rows = access.editable_lesson_cards(author)
   tx.execute("delete from {rows} where lesson_id = {lesson_id}")
-  _ = tx.insert_all(rows, List.filled_by(entries.size, position => {
-    EntryRow {
-      lesson_id,
-      position,
-      card_id: entries[position].card,
-      copies: entries[position].copies,
-    }
+  _ = tx.insert_all(rows, List.filled_by(schedule.entries.size, position => {
+    Entry { card, copies, stage, until } = schedule.entries[position]
+    EntryRow { lesson_id, position, card_id: card, copies, stage, until }
   }))
 }

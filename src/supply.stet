@@ -3,6 +3,7 @@
 import ./pieces { Counts, Piece }
 
 pub type Copies = Int where 1 <= it <= 1_000
+pub type Stage = Int where 1 <= it <= 100
 
 // One of a lesson's cards: the pieces in one model of it, and how many are built.
 pub data Build { pieces: Counts, copies: Copies }
