@@ -192,5 +192,36 @@ pub Migrations is db.Schema {
           add constraint stages_are_in_order check (1 <= stage and stage <= until and until <= 100)
         """,
     ),
+
+    // A stage's needs are a running total of the pieces that are taken out and put back, so an
+    // entry costs the same however many stages it stands in.
+    db_rules.always(
+      "published_stages_fit_kit",
+      "lesson",
+      """
+        not is_published or not exists (
+          select 1
+          from (
+            select spans.piece,
+              sum(sum(move.count)) over (partition by spans.piece order by move.stage) as in_use
+            from (
+              select need.key as piece, lesson_card.stage, lesson_card.until,
+                sum(lesson_card.copies * need.value::bigint) as count
+              from lesson_card
+                join card on card.id = lesson_card.card_id
+                cross join jsonb_each_text(card.pieces) need
+              where lesson_card.lesson_id = lesson.id
+              group by need.key, lesson_card.stage, lesson_card.until
+            ) spans
+              cross join lateral (
+                values (spans.stage, spans.count), (spans.until + 1, -spans.count)
+              ) move (stage, count)
+            group by spans.piece, move.stage
+          ) totals
+            join kit on kit.id = lesson.kit_id
+          where totals.in_use > coalesce((kit.pieces ->> totals.piece)::bigint, 0))
+        """,
+    ),
+    db_rules.drop("published_lesson_fits_kit"),
   ]
 }

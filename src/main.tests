@@ -834,6 +834,38 @@ test "a stage or an until is a whole number from 1 to 100" {
   })
 }
 
+fn alkanes(methane_until: Int? = none) -> Text {
+  staged([entry(ch4, 1, methane_until), entry(c2h6, 2), entry(c3h8, 3), entry(c4h10, 4)])
+}
+
+test "models that are built in turn use the same pieces" {
+  with_classroom(() => {
+    expect post_lesson(alkanes()).json_at("needs") == `{"hydrogen":10,"carbon":4}`
+    expect publish(1).status() == 200
+
+    at_once = post_lesson(lesson(student_kit, [(ch4, 1), (c2h6, 1), (c3h8, 1), (c4h10, 1)]))
+    expect at_once.json_at("needs") == `{"hydrogen":28,"carbon":10}`
+    expect is_refused(publish(2), 409, "kit_too_small")
+  })
+}
+
+test "each piece's need comes from the stage that takes most of it" {
+  with_classroom(() => {
+    exact = add_kit(kit(3, 8, oxygen: 6))
+    added = post_lesson(staged([entry(co2, 2, copies: 3), entry(ch4, 1, copies: 2)], exact))
+    expect added.int_at("cards.0.card") == co2 and added.int_at("cards.1.card") == ch4
+    expect added.json_at("needs") == `{"hydrogen":8,"carbon":3,"oxygen":6}`
+    expect publish(1).status() == 200
+    expect is_refused(admin().put("/kits/{exact}", kit(3, 7, oxygen: 6)), 409, "kit_too_small")
+
+    // The database counts in the same way.
+    expect not commits(["update lesson_card set until = 2"])
+    expect not commits(["update lesson_card set copies = 4 where stage = 2"])
+    expect not commits(["update lesson_card set copies = 3 where stage = 1"])
+    expect commits(["update lesson_card set stage = 3 - stage, until = 3 - until"])
+  })
+}
+
 // ## A plain model of lessons and kits
 // The proofs can't see which rows a statement finds, so this compares those with a model. Each of
 // its cards is a row of carbons, so a card or a kit is just a number of those.

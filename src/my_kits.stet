@@ -76,9 +76,9 @@ data Verdict is Json { lesson: Int, title: Text, can_build: Bool, missing: Map<P
 
 // The verdict follows from all of its lesson's cards and copies, as these rows give them.
 spec fn Verdict.is_right(self, rows: [plans.LoadedRow], kit: Counts) -> Bool {
-  @can_build == plans.fits(rows, @lesson, kit) and every piece: Piece {
-    (@missing.get(piece) else 0)
-      == max(plans.need(rows, @lesson, piece) - (kit.get(piece) else 0), 0)
+  builds = plans.builds_in(rows, @lesson)
+  @can_build == supply.fits(builds, kit) and every piece: Piece {
+    supply.is_short_by(builds, kit, piece, @missing.get(piece) else 0)
   }
 }
 

@@ -4,7 +4,7 @@ import json
 import sql { Row }
 import server/db { Tx }
 import ./access { Author }
-import ./pieces { Counts, Piece }
+import ./pieces { Counts }
 import ./schedule { Entry, Schedule }
 import ./supply { Build, Copies, Stage }
 
@@ -17,28 +17,22 @@ pub data EntryRow is Row {
   copies: Copies,
   stage: Stage,
   until: Stage,
-}
+} where stage <= until
 
 pub data LoadedRow is Row { entry: EntryRow, pieces: json.AsText<Counts> }
 
-// How many of a piece a lesson takes, over every copy of every card that these rows give it.
-pub spec fn need(rows: [LoadedRow], lesson_id: Int, piece: Piece) -> Int {
-  rows.sum(row => if row.entry.lesson_id == lesson_id {
-    row.entry.copies * (row.pieces.value.get(piece) else 0)
-  } else {
-    0
+// Every copy of every card that these rows give a lesson, and nothing of another's.
+pub spec fn builds_in(rows: [LoadedRow], lesson_id: Int) -> [Build] {
+  rows.filter(row => row.entry.lesson_id == lesson_id).map(row => Build {
+    pieces: row.pieces.value,
+    copies: row.entry.copies,
+    stage: row.entry.stage,
+    until: row.entry.until,
   })
 }
 
-pub spec fn fits(rows: [LoadedRow], lesson_id: Int, kit: Counts) -> Bool {
-  every piece: Piece { need(rows, lesson_id, piece) <= (kit.get(piece) else 0) }
-}
-
-// Each plan has all that the rows give its lesson, and nothing of another's.
 pub spec fn add_up(plans: Map<Int, Plan>, rows: [LoadedRow]) -> Bool {
-  every id, plan in plans {
-    every piece: Piece { supply.total(plan.builds, piece) == need(rows, id, piece) }
-  }
+  every id, plan in plans { identical(plan.builds[..], builds_in(rows, id)) }
 }
 
 // Returns a plan for each of the lessons, by its id.
@@ -69,7 +63,7 @@ fn by_lesson(lesson_ids: [Int], rows: [LoadedRow]) -> Map<Int, Plan> {
     edit plan = plans[row.entry.lesson_id]
     EntryRow { card_id, copies, stage, until, .. } = row.entry
     plan.entries.push(Entry { card: card_id, copies, stage, until })
-    plan.builds.push(Build { pieces: row.pieces.value, copies })
+    plan.builds.push(Build { pieces: row.pieces.value, copies, stage, until })
   }
 
   plans

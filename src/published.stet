@@ -39,7 +39,7 @@ data LessonWithKit is Row { id: Int, kit_pieces: json.AsText<Counts> }
 // The lesson's cards have been read, and its kit is enough for them.
 spec fn was_seen_to_fit(lesson: LessonWithKit) -> Bool {
   any plans.read_rows(_, ids) returned rows {
-    ids.has(lesson.id) and plans.fits(rows, lesson.id, lesson.kit_pieces.value)
+    ids.has(lesson.id) and supply.fits(plans.builds_in(rows, lesson.id), lesson.kit_pieces.value)
   }
 }
 
@@ -76,7 +76,7 @@ fn check_batch(edit tx: Tx, batch: [LessonWithKit]) {
     count > 0 and any plans.read_rows(_, _) returned rows {
       any lesson in batch {
         lesson.id == id
-          and count == plans.need(rows, id, piece) - (lesson.kit_pieces.value.get(piece) else 0)
+          and supply.is_short_by(plans.builds_in(rows, id), lesson.kit_pieces.value, piece, count)
       }
     }
   }

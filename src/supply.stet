@@ -1,26 +1,44 @@
-// Compares the pieces that a lesson needs with those in a kit. All of a lesson's models are built
-// at the same time, so no piece serves twice.
+// Compares the pieces that a lesson needs with those in a kit. A stage needs the pieces of every
+// model that stands in it, and the lesson needs, of each piece, the most that any stage does.
 import ./pieces { Counts, Piece }
 
 pub type Copies = Int where 1 <= it <= 1_000
 pub type Stage = Int where 1 <= it <= 100
 
-// One of a lesson's cards: the pieces in one model of it, and how many are built.
-pub data Build { pieces: Counts, copies: Copies }
+// One of a lesson's cards: the pieces in one model of it, how many are built, and the first and the
+// last stage in which they stand.
+pub data Build { pieces: Counts, copies: Copies, stage: Stage, until: Stage } where stage <= until
 
-pub spec fn total(builds: [Build], piece: Piece) -> Int {
-  builds.sum(build => build.copies * (build.pieces.get(piece) else 0))
+// How many of a piece one stage needs.
+pub spec fn total(builds: [Build], stage: Int, piece: Piece) -> Int {
+  builds.sum(build => if build.stage <= stage <= build.until {
+    build.copies * (build.pieces.get(piece) else 0)
+  } else {
+    0
+  })
+}
+
+pub spec fn fits(builds: [Build], kit: Counts) -> Bool {
+  every stage: Stage { stage_fits(builds, stage, kit) }
+}
+
+pub spec fn stage_fits(builds: [Build], stage: Int, kit: Counts) -> Bool {
+  every piece: Piece { total(builds, stage, piece) <= (kit.get(piece) else 0) }
+}
+
+// This many more of the piece are enough for every stage, and no fewer are.
+pub spec fn is_short_by(builds: [Build], kit: Counts, piece: Piece, count: Int) -> Bool {
+  enough = (kit.get(piece) else 0) + count
+  count >= 0
+    and (every stage: Stage { total(builds, stage, piece) <= enough })
+    and (count == 0 or any stage: Stage { total(builds, stage, piece) == enough })
 }
 
 // Returns how many more of each piece the kit would need. Pieces that it has enough of are left
 // out.
 pub fn missing(builds: [Build], kit: Counts) -> Map<Piece, Int> {
-  claim every piece: Piece {
-    (result.get(piece) else 0) == max(total(builds, piece) - (kit.get(piece) else 0), 0)
-  }
-
-  claim result.is_empty() == every piece: Piece { total(builds, piece) <= (kit.get(piece) else 0) }
-
+  claim every piece: Piece { is_short_by(builds, kit, piece, result.get(piece) else 0) }
+  claim result.is_empty() == fits(builds, kit)
   claim every _, count in result { count > 0 }
 
   // A class that's told it has everything never opens a card that its kit is too small for.
@@ -33,14 +51,16 @@ pub fn missing(builds: [Build], kit: Counts) -> Map<Piece, Int> {
   var short = Map<Piece, Int>()
   for at, piece in Piece.all {
     invariant every other: Piece {
-      short.has(other) == (Int(other) < at and total(builds, other) > (kit.get(other) else 0))
+      if Int(other) < at {
+        is_short_by(builds, kit, other, short.get(other) else 0)
+      } else {
+        not short.has(other)
+      }
     }
 
-    invariant every other, count in short {
-      count == total(builds, other) - (kit.get(other) else 0)
-    }
+    invariant every _, count in short { count > 0 }
 
-    shortfall = needed(builds, piece) - (kit.get(piece) else 0)
+    shortfall = (needed(builds, piece).max() else 0) - (kit.get(piece) else 0)
     if shortfall > 0 { short[piece] = shortfall }
   }
 
@@ -50,9 +70,20 @@ pub fn missing(builds: [Build], kit: Counts) -> Map<Piece, Int> {
 // Returns the smallest kit that will do.
 pub fn needs(builds: [Build]) -> Map<Piece, Int> { missing(builds, Counts()) }
 
-fn needed(builds: [Build], piece: Piece) -> Int {
-  claim result == total(builds, piece)
-  claim every build in builds { (build.pieces.get(piece) else 0) <= result }
+// Returns how many of the piece each stage needs, in order.
+fn needed(builds: [Build], piece: Piece) -> List<Int> {
+  claim result.size == stage_count(builds)
+  claim every stage: Stage {
+    (result.get(stage - 1) else 0) == total(builds, stage, piece)
+  }
 
-  builds.sum(build => build.copies * (build.pieces.get(piece) else 0))
+  var totals = List.filled(stage_count(builds), 0)
+  for build in builds {
+    count = build.copies * (build.pieces.get(piece) else continue)
+    for at in build.stage - 1..build.until { totals[at] += count }
+  }
+
+  totals
 }
+
+fn stage_count(builds: [Build]) -> Size { builds.map(build => Size(build.until)).max() else 0 }
