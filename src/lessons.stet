@@ -10,7 +10,7 @@ import server/verbs { Verbs }
 import ./access { Author, Lessons }
 import ./inputs { Name, Paging }
 import ./pieces { Counts, Piece }
-import ./plans
+import ./plans { Plan }
 import ./published
 import ./schedule { Entry, Flaw, NewEntry, Schedule }
 import ./supply
@@ -37,7 +37,17 @@ data Lesson is Json {
   cards: List<Entry>,
   needs: Map<Piece, Int>,
   missing: Map<Piece, Int>,
+  stages: List<StageDetail>,
 }
+
+data StageDetail {
+  stage: Int,
+  take_apart: List<Models>,
+  build: List<Models>,
+  needs: Map<Piece, Int>,
+}
+
+data Models { card: Int, copies: Int }
 
 type Entries = List<NewEntry> where 1 <= it.size <= 100, "must list 1 to 100 cards"
 data NewLesson is Json { title: Name, kit: Int, cards: Entries }
@@ -152,5 +162,23 @@ fn load_lesson(edit tx: Tx, among: sql.Rows<Lessons>, id: Int) -> Lesson {
     cards: plan.entries,
     needs: supply.needs(plan.builds),
     missing: supply.missing(plan.builds, kit.value),
+    stages: stage_details(plan),
   }
+}
+
+fn stage_details(plan: Plan) -> List<StageDetail> {
+  needs = supply.needs_by_stage(plan.builds)
+  List.filled_by(needs.size, at => {
+    stage = at + 1
+    StageDetail {
+      stage,
+      take_apart: models_where(plan, entry => entry.until == stage - 1),
+      build: models_where(plan, entry => entry.stage == stage),
+      needs: needs[at],
+    }
+  })
+}
+
+fn models_where(plan: Plan, is_wanted: fn(Entry) -> Bool) -> List<Models> {
+  plan.entries.filter(is_wanted).map(entry => Models { card: entry.card, copies: entry.copies })
 }

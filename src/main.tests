@@ -613,7 +613,7 @@ test "a teacher learns which lessons their kit can still build after a card chan
     rest = tom.get("{own}/lessons?card={gas}&after={first.text_at("next")}")
     expect buildable(first) == [1]
     expect rest.json_at("items")
-      == `[{"lesson":3,"title":"A lesson","can_build":false,"missing":{"hydrogen":4,"carbon":2}}]`
+      == `[{"lesson":3,"title":"A lesson","can_build":false,"missing":{"hydrogen":4,"carbon":2},"short_stages":[1]}]`
 
     // An oxygen is lost, and more carbon and hydrogen are bought.
     expect tom.put(own, kit(4, 12, oxygen: 1)).status() == 200
@@ -845,7 +845,58 @@ test "models that are built in turn use the same pieces" {
 
     at_once = post_lesson(lesson(student_kit, [(ch4, 1), (c2h6, 1), (c3h8, 1), (c4h10, 1)]))
     expect at_once.json_at("needs") == `{"hydrogen":28,"carbon":10}`
+    expect at_once.json_at("stages")
+      == `[{"stage":1,"take_apart":[],"build":[{"card":1,"copies":1},{"card":2,"copies":1},{"card":3,"copies":1},{"card":4,"copies":1}],"needs":{"hydrogen":28,"carbon":10}}]`
     expect is_refused(publish(2), 409, "kit_too_small")
+  })
+}
+
+test "a lesson that was saved before stages has one" {
+  old_rows: Sql = """
+    with card as (insert into card values (1, 'Oxygen', 1, jsonb_build_object('oxygen', 2))),
+      atom as (insert into atom values (1, 1, 'oxygen', 2), (1, 2, 'oxygen', 1)),
+      bond as (insert into bond values (1, 1, 2, 2)),
+      kit as (insert into kit values (1, 'A kit', jsonb_build_object('oxygen', 6))),
+      lesson as (insert into lesson values (1, 'Air', 1, true), (2, 'More air', 1, false))
+    insert into lesson_card values (1, 0, 1, 1), (1, 1, 1, 2), (2, 0, 1, 2), (2, 1, 1, 2)
+    """
+  test_db.run(main, database.Migrations.steps[..15], inserts: [old_rows], () => {
+    shown = admin().get("/lessons/1")
+    expect shown.json_at("cards")
+      == `[{"card":1,"copies":1,"stage":1,"until":1},{"card":1,"copies":2,"stage":1,"until":1}]`
+    expect shown.json_at("stages")
+      == `[{"stage":1,"take_apart":[],"build":[{"card":1,"copies":1},{"card":1,"copies":2}],"needs":{"oxygen":6}}]`
+    expect is_refused(publish(2), 409, "kit_too_small")
+  })
+}
+
+fn of_each_stage(lesson_reply: Reply, field: Str) -> List<Text> {
+  List.filled_by(
+    lesson_reply.int_at("stages.size"),
+    at => lesson_reply.json_at("stages.{at}.{field}"),
+  )
+}
+
+// Returns the `can_build`, `missing` and `short_stages` that a teacher gets for the first lesson.
+fn verdict_for(own_kit: Str) -> List<Text> {
+  tom = add_account("tom", "teacher")
+  page = tom.get("/my-kits/{tom.post("/my-kits", own_kit).int_at("id")}/lessons")
+  ["can_build", "missing", "short_stages"].map(field => page.json_at("items.0.{field}"))
+}
+
+test "a model that's left standing counts in each stage, and a teacher learns which are short" {
+  with_classroom(() => {
+    added = post_lesson(alkanes(methane_until: 4))
+    expect of_each_stage(added, "stage") == ["1", "2", "3", "4"]
+    expect of_each_stage(added, "needs.carbon") == ["1", "3", "4", "5"]
+    expect of_each_stage(added, "needs.hydrogen") == ["4", "10", "12", "14"]
+    expect of_each_stage(added, "take_apart")
+      == ["[]", "[]", `[{"card":2,"copies":1}]`, `[{"card":3,"copies":1}]`]
+    expect added.json_at("stages.2.build") == `[{"card":3,"copies":1}]`
+
+    expect publish(1).status() == 200
+    expect verdict_for(kit(4, 11)) == ["false", `{"hydrogen":3,"carbon":1}`, "[3,4]"]
+    expect verdict_for(kit(5, 14)) == ["true", `{}`, "[]"]
   })
 }
 
@@ -857,6 +908,8 @@ test "each piece's need comes from the stage that takes most of it" {
     expect added.json_at("needs") == `{"hydrogen":8,"carbon":3,"oxygen":6}`
     expect publish(1).status() == 200
     expect is_refused(admin().put("/kits/{exact}", kit(3, 7, oxygen: 6)), 409, "kit_too_small")
+    expect verdict_for(kit(3, 7, oxygen: 6)) == ["false", `{"hydrogen":1}`, "[1]"]
+    expect of_each_stage(added, "needs") == [`{"hydrogen":8,"carbon":2}`, `{"carbon":3,"oxygen":6}`]
 
     // The database counts in the same way.
     expect not commits(["update lesson_card set until = 2"])
@@ -890,7 +943,13 @@ fn Catalog.verdicts(self, carbons: Int, card: Int?) -> Text {
     short = @need(each) - carbons
     missing = if short > 0 { json.object().put("carbon", short) } else { json.object() }
     verdict = json.object().put("lesson", at + 1).put("title", "A lesson")
-    items.push(verdict.put("can_build", short <= 0).object("missing", missing).finish())
+    short_stages: List<Int> = if short > 0 { [1] } else { [] }
+    items.push(
+      verdict.put("can_build", short <= 0)
+        .object("missing", missing)
+        .put("short_stages", short_stages)
+        .finish()
+    )
   }
 
   "[{items.join(",")}]"

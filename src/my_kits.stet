@@ -72,14 +72,23 @@ fn delete_kit(teacher: KitOwner, edit tx: Tx, id: Int) {
 data Filter is http.Query { card: Int? = none }
 
 data Lesson is Row { id: Int, title: Text }
-data Verdict is Json { lesson: Int, title: Text, can_build: Bool, missing: Map<Piece, Int> }
+
+data Verdict is Json {
+  lesson: Int,
+  title: Text,
+  can_build: Bool,
+  missing: Map<Piece, Int>,
+  short_stages: List<Int>,
+}
 
 // The verdict follows from all of its lesson's cards and copies, as these rows give them.
 spec fn Verdict.is_right(self, rows: [plans.LoadedRow], kit: Counts) -> Bool {
   builds = plans.builds_in(rows, @lesson)
-  @can_build == supply.fits(builds, kit) and every piece: Piece {
-    supply.is_short_by(builds, kit, piece, @missing.get(piece) else 0)
-  }
+  @can_build == supply.fits(builds, kit)
+    and supply.are_short_stages(builds, kit, @short_stages)
+    and every piece: Piece {
+      supply.is_short_by(builds, kit, piece, @missing.get(piece) else 0)
+    }
 }
 
 // Says of each published lesson whether this kit can build it, whichever kit it was written for.
@@ -129,8 +138,15 @@ fn check_lessons(
   plan_of = plans.load_all(edit tx, page.items.map(lesson => lesson.id))
 
   items = page.items.map(lesson => {
-    missing = supply.missing(plan_of[lesson.id].builds, kit.pieces.value)
-    Verdict { lesson: lesson.id, title: lesson.title, can_build: missing.is_empty(), missing }
+    builds = plan_of[lesson.id].builds
+    missing = supply.missing(builds, kit.pieces.value)
+    Verdict {
+      lesson: lesson.id,
+      title: lesson.title,
+      can_build: missing.is_empty(),
+      missing,
+      short_stages: supply.short_stages(builds, kit.pieces.value),
+    }
   })
 
   Page { items, next: page.next }

@@ -34,6 +34,12 @@ pub spec fn is_short_by(builds: [Build], kit: Counts, piece: Piece, count: Int) 
     and (count == 0 or any stage: Stage { total(builds, stage, piece) == enough })
 }
 
+// These are all of the stages that the kit is too small for, in rising order.
+pub spec fn are_short_stages(builds: [Build], kit: Counts, stages: [Int]) -> Bool {
+  (every stage: Int { stages.has(stage) == not stage_fits(builds, stage, kit) })
+    and every at in 1..stages.size { stages[at - 1] < stages[at] }
+}
+
 // Returns how many more of each piece the kit would need. Pieces that it has enough of are left
 // out.
 pub fn missing(builds: [Build], kit: Counts) -> Map<Piece, Int> {
@@ -69,6 +75,35 @@ pub fn missing(builds: [Build], kit: Counts) -> Map<Piece, Int> {
 
 // Returns the smallest kit that will do.
 pub fn needs(builds: [Build]) -> Map<Piece, Int> { missing(builds, Counts()) }
+
+// Returns what each stage needs, in order. Pieces that it doesn't use are left out.
+pub fn needs_by_stage(builds: [Build]) -> List<Map<Piece, Int>> {
+  claim result.size == stage_count(builds)
+  claim every at, counts in result {
+    every piece: Piece { (counts.get(piece) else 0) == total(builds, at + 1, piece) }
+  }
+
+  var stages = List.filled(stage_count(builds), Map<Piece, Int>())
+  for piece in Piece.all {
+    for at, count in needed(builds, piece) {
+      if count > 0 { stages[at][piece] = count }
+    }
+  }
+
+  stages
+}
+
+// Returns the stages that need more than the kit has.
+pub fn short_stages(builds: [Build], kit: Counts) -> List<Int> {
+  claim are_short_stages(builds, kit, result)
+
+  var short = List<Int>()
+  for at, counts in needs_by_stage(builds) {
+    if counts.any((piece, count) => count > (kit.get(piece) else 0)) { short.push(at + 1) }
+  }
+
+  short
+}
 
 // Returns how many of the piece each stage needs, in order.
 fn needed(builds: [Build], piece: Piece) -> List<Int> {
