@@ -223,5 +223,9 @@ pub Migrations is db.Schema {
         """,
     ),
     db_rules.drop("published_lesson_fits_kit"),
+    db.step(
+      "add_reactions",
+      "alter table lesson add reactions integer[] not null default array[]::integer[]",
+    ),
   ]
 }

@@ -8,12 +8,13 @@ import server/row
 import server/row_ids { Id }
 import server/verbs { Verbs }
 import ./access { Author, Lessons }
+import ./balance { Element }
 import ./inputs { Name, Paging }
 import ./pieces { Counts, Piece }
 import ./plans { Plan }
 import ./published
 import ./schedule { Entry, Flaw, NewEntry, Schedule }
-import ./supply
+import ./supply { Stage }
 
 pub fn add_routes(edit router: http.Router<Text>) {
   router.read("GET /lessons", list_lessons)
@@ -28,6 +29,8 @@ pub fn add_routes(edit router: http.Router<Text>) {
 data Summary is Json { id: Id<Lessons>, title: Text, kit: Int, is_published: Bool }
 Summary is Row { kit as "kit_id" }
 
+data LessonRow is Row { summary: Summary, reactions: List<Stage> }
+
 // `missing` is what the lesson's own kit lacks, which only a draft's can.
 data Lesson is Json {
   id: Id<Lessons>,
@@ -35,6 +38,7 @@ data Lesson is Json {
   kit: Int,
   is_published: Bool,
   cards: List<Entry>,
+  reactions: List<Stage>,
   needs: Map<Piece, Int>,
   missing: Map<Piece, Int>,
   stages: List<StageDetail>,
@@ -45,12 +49,13 @@ data StageDetail {
   take_apart: List<Models>,
   build: List<Models>,
   needs: Map<Piece, Int>,
+  unbalanced: Map<Element, Int>,
 }
 
 data Models { card: Int, copies: Int }
 
 type Entries = List<NewEntry> where 1 <= it.size <= 100, "must list 1 to 100 cards"
-data NewLesson is Json { title: Name, kit: Int, cards: Entries }
+data NewLesson is Json { title: Name, kit: Int, cards: Entries, reactions: List<Stage> = [] }
 
 fn list_lessons(user: SignedIn<Text>, paging: Paging) -> Page<Summary> {
   db.page<Summary>(access.visible_lessons(user), "id", paging.page())
@@ -68,11 +73,10 @@ fn add_lesson(author: Author, edit tx: Tx, new: NewLesson) -> Created<Lesson> {
   schedule = new.schedule()
   check_references(edit tx, new)
   lessons = access.editable_lessons(author)
-  id = row.required(
-    tx.execute_one<Int>(
-      "insert into {lessons} (title, kit_id) values ({new.title}, {new.kit}) returning id"
-    )
-  )
+  id = row.required(tx.execute_one<Int>("""
+    insert into {lessons} (title, kit_id, reactions)
+    values ({new.title}, {new.kit}, {schedule.reactions}::integer[]) returning id
+    """))
   plans.save(author, edit tx, id, schedule)
   Created(load_lesson(edit tx, lessons.read_only(), id))
 }
@@ -85,7 +89,11 @@ fn replace_lesson(author: Author, edit tx: Tx, id: Int, new: NewLesson) -> Lesso
   schedule = new.schedule()
   check_references(edit tx, new)
   lessons = access.editable_lessons(author)
-  tx.must_change("update {lessons} set title = {new.title}, kit_id = {new.kit} where id = {id}")
+  tx.must_change("""
+    update {lessons}
+    set title = {new.title}, kit_id = {new.kit}, reactions = {schedule.reactions}::integer[]
+    where id = {id}
+    """)
   plans.save(author, edit tx, id, schedule)
   published.check_lesson(edit tx, id)
   load_lesson(edit tx, lessons.read_only(), id)
@@ -113,7 +121,7 @@ fn delete_lesson(author: Author, edit tx: Tx, id: Int) {
 }
 
 fn NewLesson.schedule(self) -> Schedule {
-  Schedule(@cards.map(entry => entry.with_defaults())) catch flaw {
+  Schedule(@cards.map(entry => entry.with_defaults()), @reactions) catch flaw {
     fail error.new(422, describe(flaw), "bad_stages")
   }
 }
@@ -124,6 +132,9 @@ fn describe(flaw: Flaw) -> error.Sentence {
     :ends_before_built(until, stage) =>
       "until {until} is before its entry's stage, which is {stage}"
     :ends_after_last(until, last) => "until {until} is after the last stage, which is {last}"
+    :reaction_twice(stage) => "reaction {stage} is listed twice"
+    :reaction_first => "reaction 1 is the first stage, which has nothing to take apart"
+    :reaction_after_last(stage, last) => "reaction {stage} is after the last stage, which is {last}"
   }
 }
 
@@ -144,12 +155,12 @@ fn load_lesson(edit tx: Tx, among: sql.Rows<Lessons>, id: Int) -> Lesson {
   // A lesson's cards aren't read until it has been found among those rows.
   claim before plans.read_rows(_, ids) {
     ids == [id]
-      and any Tx.find<Summary, sql.Rows<Lessons>, Int>(_, rows, key) returned some(_) {
+      and any Tx.find<LessonRow, sql.Rows<Lessons>, Int>(_, rows, key) returned some(_) {
         identical(rows, among) and key == id
       }
   }
 
-  summary = error.found(tx.find<Summary>(among, id))
+  LessonRow { summary, reactions } = error.found(tx.find<LessonRow>(among, id))
   kit = row.required(
     tx.one<json.AsText<Counts>>("select pieces from {access.kits()} where id = {summary.kit}")
   )
@@ -160,21 +171,23 @@ fn load_lesson(edit tx: Tx, among: sql.Rows<Lessons>, id: Int) -> Lesson {
     kit: summary.kit,
     is_published: summary.is_published,
     cards: plan.entries,
+    reactions,
     needs: supply.needs(plan.builds),
     missing: supply.missing(plan.builds, kit.value),
-    stages: stage_details(plan),
+    stages: stage_details(plan, reactions),
   }
 }
 
-fn stage_details(plan: Plan) -> List<StageDetail> {
+fn stage_details(plan: Plan, reactions: [Stage]) -> List<StageDetail> {
   needs = supply.needs_by_stage(plan.builds)
   List.filled_by(needs.size, at => {
-    stage = at + 1
+    stage = Stage(at + 1)
     StageDetail {
       stage,
       take_apart: models_where(plan, entry => entry.until == stage - 1),
       build: models_where(plan, entry => entry.stage == stage),
       needs: needs[at],
+      unbalanced: if reactions.has(stage) { balance.unbalanced(plan.builds, stage) } else { Map() },
     }
   })
 }

@@ -845,8 +845,9 @@ test "models that are built in turn use the same pieces" {
 
     at_once = post_lesson(lesson(student_kit, [(ch4, 1), (c2h6, 1), (c3h8, 1), (c4h10, 1)]))
     expect at_once.json_at("needs") == `{"hydrogen":28,"carbon":10}`
+    expect at_once.json_at("reactions") == "[]"
     expect at_once.json_at("stages")
-      == `[{"stage":1,"take_apart":[],"build":[{"card":1,"copies":1},{"card":2,"copies":1},{"card":3,"copies":1},{"card":4,"copies":1}],"needs":{"hydrogen":28,"carbon":10}}]`
+      == `[{"stage":1,"take_apart":[],"build":[{"card":1,"copies":1},{"card":2,"copies":1},{"card":3,"copies":1},{"card":4,"copies":1}],"needs":{"hydrogen":28,"carbon":10},"unbalanced":{}}]`
     expect is_refused(publish(2), 409, "kit_too_small")
   })
 }
@@ -865,7 +866,8 @@ test "a lesson that was saved before stages has one" {
     expect shown.json_at("cards")
       == `[{"card":1,"copies":1,"stage":1,"until":1},{"card":1,"copies":2,"stage":1,"until":1}]`
     expect shown.json_at("stages")
-      == `[{"stage":1,"take_apart":[],"build":[{"card":1,"copies":1},{"card":1,"copies":2}],"needs":{"oxygen":6}}]`
+      == `[{"stage":1,"take_apart":[],"build":[{"card":1,"copies":1},{"card":1,"copies":2}],"needs":{"oxygen":6},"unbalanced":{}}]`
+    expect shown.json_at("reactions") == "[]"
     expect is_refused(publish(2), 409, "kit_too_small")
   })
 }
@@ -916,6 +918,84 @@ test "each piece's need comes from the stage that takes most of it" {
     expect not commits(["update lesson_card set copies = 4 where stage = 2"])
     expect not commits(["update lesson_card set copies = 3 where stage = 1"])
     expect commits(["update lesson_card set stage = 3 - stage, until = 3 - until"])
+  })
+}
+
+// ## Reactions
+
+// Adds reactions, as JSON, to a lesson.
+fn with_reactions(body: Str, reactions: Str) -> Text {
+  "{body[..body.size - 1]},\"reactions\":{reactions}}"
+}
+
+fn burning(
+  waters: Int = 2,
+  reactions: Str = "[2]",
+  kit_id: Int = student_kit,
+  also: [Text] = [],
+) -> Text {
+  entries = [entry(ch4, 1), entry(o2, 1, copies: 2), entry(co2, 2), entry(h2o, 2, copies: waters)]
+  with_reactions(staged(entries + also, kit_id), reactions)
+}
+
+test "burning methane balances, even with another model left standing" {
+  with_classroom(() => {
+    plain = post_lesson(burning())
+    expect plain.json_at("needs") == `{"hydrogen":4,"carbon":1,"oxygen":4}`
+    expect plain.json_at("reactions") == "[2]"
+    expect plain.json_at("stages.1.take_apart") == `[{"card":1,"copies":1},{"card":5,"copies":2}]`
+
+    watched = post_lesson(burning(also: [entry(c2h6, 1, until: 2)]))
+    expect watched.json_at("needs") == `{"hydrogen":10,"carbon":3,"oxygen":4}`
+    for added in [plain, watched] {
+      expect of_each_stage(added, "unbalanced") == [`{}`, `{}`]
+      expect publish(added.int_at("id")).status() == 200
+    }
+  })
+}
+
+test "a draft shows what each reaction has too much or too little of" {
+  with_classroom(() => {
+    expect of_each_stage(post_lesson(burning(waters: 1)), "unbalanced") == [`{}`, `{"H":-2,"O":-1}`]
+
+    replaced = admin().put("/lessons/1", burning(reactions: "[3,2]", also: [entry(c2h6, 3)]))
+    expect replaced.json_at("reactions") == "[2,3]"
+    expect of_each_stage(replaced, "unbalanced") == [`{}`, `{}`, `{"H":2,"C":1,"O":-4}`]
+
+    // A reaction that takes nothing apart makes its atoms from nothing.
+    from_nothing = with_reactions(staged([entry(o2, 1, until: 2), entry(o2, 2)]), "[2]")
+    expect of_each_stage(post_lesson(from_nothing), "unbalanced") == [`{}`, `{"O":2}`]
+    expect admin().put("/lessons/1", alkanes()).json_at("reactions") == "[]"
+  })
+}
+
+test "one sulfur piece balances another, though the kit needs both" {
+  with_classroom(() => {
+    (so2, so3) = (add_card(admin(), oxide("sulfur_4", 2)), add_card(admin(), oxide("sulfur_6", 3)))
+    entries = [entry(so2, 1, copies: 2), entry(o2, 1), entry(so3, 2, copies: 2)]
+    kit_id = add_kit(`{"name":"A kit","pieces":{"oxygen":6,"sulfur_4":2,"sulfur_6":2}}`)
+    added = post_lesson(with_reactions(staged(entries, kit_id), "[2]"))
+    expect of_each_stage(added, "unbalanced") == [`{}`, `{}`]
+    expect added.json_at("needs") == `{"oxygen":6,"sulfur_4":2,"sulfur_6":2}`
+    expect publish(1).status() == 200
+  })
+}
+
+test "a reaction is a stage after the first, and is listed once" {
+  with_classroom(() => {
+    _ = post_lesson(burning())
+    for (reactions, words) in [
+      ("[1]", "reaction 1 is the first stage, which has nothing to take apart"),
+      ("[3]", "reaction 3 is after the last stage, which is 2"),
+      ("[2,2]", "reaction 2 is listed twice"),
+    ] {
+      expect_bad_stages(burning(reactions: reactions), words)
+    }
+
+    for value in not_stages {
+      expect post_lesson(burning(reactions: value)).status() == 400
+      expect post_lesson(burning(reactions: "[{value}]")).status() == 400
+    }
   })
 }
 

@@ -1,5 +1,6 @@
-// When a lesson builds each of its models, and how long they stand. A stage begins by taking apart
-// the models whose `until` was the stage before, and then builds its own.
+// When a lesson builds each of its models, how long they stand, and which stages are reactions. A
+// stage begins by taking apart the models whose `until` was the stage before, and then builds its
+// own.
 import json { Json }
 import ./supply { Copies, Stage }
 
@@ -18,10 +19,14 @@ pub type Flaw =
   | builds_nothing(stage: Int)
   | ends_before_built(until: Int, stage: Int)
   | ends_after_last(until: Int, last: Int)
+  | reaction_twice(stage: Int)
+  | reaction_first
+  | reaction_after_last(stage: Int, last: Int)
 
 // Only a Schedule can be saved, so even a draft keeps these rules.
-pub type Schedule { pub readonly entries: List<Entry> }
-  claim stages_are_valid(@entries)
+pub type Schedule { pub readonly entries: List<Entry>, pub readonly reactions: List<Stage> }
+  claim stages_are_valid(@entries) and reactions_are_valid(@entries, @reactions)
+  claim @reactions.is_sorted()
 
 spec fn is_built_in(entries: [Entry], stage: Int) -> Bool {
   any entry in entries { entry.stage == stage }
@@ -34,9 +39,17 @@ spec fn stages_are_valid(entries: [Entry]) -> Bool {
   }
 }
 
-pub fn Schedule.new(take entries: List<Entry>) -> Schedule fails Flaw {
-  claim succeeds == stages_are_valid(entries)
-  claim if succeeds { result.entries == entries }
+spec fn reactions_are_valid(entries: [Entry], reactions: [Stage]) -> Bool {
+  every stage in reactions {
+    stage > 1 and is_built_in(entries, stage) and reactions.count(other => other == stage) == 1
+  }
+}
+
+pub fn Schedule.new(take entries: List<Entry>, reactions: [Stage]) -> Schedule fails Flaw {
+  claim succeeds == (stages_are_valid(entries) and reactions_are_valid(entries, reactions))
+  claim if succeeds {
+    result.entries == entries and is_permutation(result.reactions, reactions)
+  }
 
   last = entries.map(entry => Int(entry.stage)).max() else 0
   for stage in 1..=last {
@@ -48,5 +61,11 @@ pub fn Schedule.new(take entries: List<Entry>) -> Schedule fails Flaw {
     if entry.until > last { fail :ends_after_last(entry.until, last) }
   }
 
-  Schedule { entries }
+  for stage in reactions {
+    if stage == 1 { fail :reaction_first }
+    if stage > last { fail :reaction_after_last(stage, last) }
+    if reactions.count(other => other == stage) > 1 { fail :reaction_twice(stage) }
+  }
+
+  Schedule { entries, reactions: reactions.sorted() }
 }

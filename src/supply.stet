@@ -18,6 +18,24 @@ pub spec fn total(builds: [Build], stage: Int, piece: Piece) -> Int {
   })
 }
 
+// How many of a piece a stage takes out of the box.
+pub spec fn built(builds: [Build], stage: Int, piece: Piece) -> Int {
+  builds.sum(build => if build.stage == stage {
+    build.copies * (build.pieces.get(piece) else 0)
+  } else {
+    0
+  })
+}
+
+// How many of a piece a stage puts back, before it builds.
+pub spec fn taken_apart(builds: [Build], stage: Int, piece: Piece) -> Int {
+  builds.sum(build => if build.until == stage - 1 {
+    build.copies * (build.pieces.get(piece) else 0)
+  } else {
+    0
+  })
+}
+
 pub spec fn fits(builds: [Build], kit: Counts) -> Bool {
   every stage: Stage { stage_fits(builds, stage, kit) }
 }

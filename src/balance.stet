@@ -1,0 +1,75 @@
+// Compares the atoms that a stage builds with those that it takes apart. This goes by element, so
+// one kind of sulfur piece balances another.
+import ./pieces { Piece }
+import ./supply { Build, Stage }
+
+pub table Element | symbol: Literal {
+  hydrogen        | "H"
+  boron           | "B"
+  carbon          | "C"
+  nitrogen        | "N"
+  oxygen          | "O"
+  fluorine        | "F"
+  silicon         | "Si"
+  phosphorus      | "P"
+  sulfur          | "S"
+  chlorine        | "Cl"
+  bromine         | "Br"
+  iodine          | "I"
+}
+
+// An element is written as its symbol.
+pub Element is Shown, FromText {
+  fn text(self) -> Text { "{@symbol}" }
+  fn read(text: Str) -> Element? { Element.all.first_where(element => element.text() == text) }
+}
+
+fn Element.has(self, piece: Piece) -> Bool { piece.element == @symbol.text() }
+
+// Otherwise a reaction could make that piece from nothing.
+claim every piece: Piece {
+  any element: Element { element.has(piece) }
+}
+
+// The atoms of an element that a stage builds, less those that it takes apart.
+pub spec fn surplus(builds: [Build], stage: Int, element: Element) -> Int {
+  Piece.all.sum(piece => if element.has(piece) {
+    supply.built(builds, stage, piece) - supply.taken_apart(builds, stage, piece)
+  } else {
+    0
+  })
+}
+
+pub spec fn balances(builds: [Build], stage: Int) -> Bool {
+  every element: Element { surplus(builds, stage, element) == 0 }
+}
+
+// Returns each element's surplus. Those that balance are left out.
+pub fn unbalanced(builds: [Build], stage: Stage) -> Map<Element, Int> {
+  claim every element: Element {
+    (result.get(element) else 0) == surplus(builds, stage, element)
+  }
+
+  claim every _, count in result { count != 0 }
+  claim result.is_empty() == balances(builds, stage)
+
+  var extra = Map<Element, Int>()
+  for element in Element.all {
+    count = Piece.all.sum(piece => if element.has(piece) { gain(builds, stage, piece) } else { 0 })
+    if count != 0 { extra[element] = count }
+  }
+
+  extra
+}
+
+fn gain(builds: [Build], stage: Stage, piece: Piece) -> Int {
+  claim result == supply.built(builds, stage, piece) - supply.taken_apart(builds, stage, piece)
+
+  builds.sum(build => if build.stage == stage {
+    build.copies * (build.pieces.get(piece) else 0)
+  } else if build.until == stage - 1 {
+    -build.copies * (build.pieces.get(piece) else 0)
+  } else {
+    0
+  })
+}
