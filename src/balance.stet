@@ -31,6 +31,11 @@ claim every piece: Piece {
   any element: Element { element.has(piece) }
 }
 
+// The database's rule takes a piece's element from its name.
+expect Piece.all.all(
+  piece => Element.from_name(piece.name.cut('_').0) is some(element) and element.has(piece)
+)
+
 // The atoms of an element that a stage builds, less those that it takes apart.
 pub spec fn surplus(builds: [Build], stage: Int, element: Element) -> Int {
   Piece.all.sum(piece => if element.has(piece) {

@@ -227,5 +227,25 @@ pub Migrations is db.Schema {
       "add_reactions",
       "alter table lesson add reactions integer[] not null default array[]::integer[]",
     ),
+
+    // A piece's name is its element's, up to any underscore. A test checks that of each piece.
+    db_rules.always(
+      "published_reactions_balance",
+      "lesson",
+      """
+        not is_published or cardinality(reactions) = 0 or not exists (
+          select 1
+          from lesson_card
+            join card on card.id = lesson_card.card_id
+            cross join jsonb_each_text(card.pieces) need
+            cross join lateral (
+              values (lesson_card.stage, lesson_card.copies),
+                (lesson_card.until + 1, -lesson_card.copies)
+            ) move (stage, copies)
+          where lesson_card.lesson_id = lesson.id and move.stage = any(lesson.reactions)
+          group by move.stage, split_part(need.key, '_', 1)
+          having sum(move.copies * need.value::bigint) <> 0)
+        """,
+    ),
   ]
 }

@@ -43,7 +43,7 @@ claim never uses tables.Shared.rows except [
 ]
 
 // Only these handlers write what a lesson needs or what its kit has. A new one could leave a
-// published lesson short, so give it a claim like `edit_card`'s before you list it here.
+// published lesson short or unbalanced, so give it a claim like `edit_card`'s before you list it.
 // - Edits and publishing each claim that a check passes after their last write.
 // - Adding, deleting and withdrawing need no check. A new lesson is a draft, and the foreign keys
 //   keep a card or a kit that's in use.

@@ -11,6 +11,7 @@ import server/scenarios { Reply, TestClient, anonymous, as_user, kill, set_peer,
 import server/test_db
 import server/two_worlds
 import ./molecule { Bond }
+import ./pieces { Piece }
 
 with scenarios
 
@@ -555,7 +556,7 @@ fn commits_hydride(piece: Str, hydrogens: Int) -> Bool {
 
 test "the database gives each piece the sockets that the catalog does" {
   with_server(() => {
-    for piece in pieces.Piece.all {
+    for piece in Piece.all {
       expect commits_hydride(piece.name, piece.sockets)
       expect not commits_hydride(piece.name, piece.sockets + 1)
     }
@@ -999,71 +1000,280 @@ test "a reaction is a stage after the first, and is listed once" {
   })
 }
 
+test "a lesson that doesn't balance can't be published, and a published one can't be made so" {
+  with_classroom(() => {
+    _ = (post_lesson(burning()), post_lesson(burning(waters: 1)))
+    expect publish(1).status() == 200
+    before = saved_rows()
+
+    refusal = publish(2)
+    expect is_refused(refusal, 409, "unbalanced")
+    expect refusal.text_at("error")
+      == "stage 2 of published lesson 2 would build 2 fewer H than it takes apart"
+    expect is_refused(admin().put("/lessons/1", burning(waters: 1)), 409, "unbalanced")
+    expect saved_rows() == before
+
+    no_reaction = burning(waters: 1, reactions: "[]")
+    expect admin().put("/lessons/2", no_reaction).status() == 200 and publish(2).status() == 200
+    expect is_refused(admin().put("/lessons/2", burning(waters: 1)), 409, "unbalanced")
+
+    // The database refuses these too.
+    expect not commits(["update lesson set reactions = array[2]"])
+    expect not commits(["update lesson_card set copies = 1 where card_id = 7"])
+    expect not commits(["update lesson_card set until = 2 where card_id = 1"])
+    expect commits(["update lesson set reactions = array[]::integer[]"])
+  })
+}
+
+test "a card in a published reaction can be renamed, but its atoms only change once that's withdrawn" {
+  with_classroom(() => {
+    _ = post_lesson(burning())
+    expect publish(1).status() == 200
+    before = saved_rows()
+
+    refusal = edit_card(admin(), h2o, doubled(h2o))
+    expect is_refused(refusal, 409, "unbalanced") and saved_rows() == before
+    expect refusal.text_at("error")
+      == "stage 2 of published lesson 1 would build 2 more O than it takes apart"
+    expect not commits([
+      "delete from atom where card_id = 7 and number = 3",
+      "update card set pieces = jsonb_build_object('oxygen', 1, 'hydrogen', 1) where id = 7",
+    ])
+
+    expect admin().patch("/cards/{h2o}", `{"revision":1,"name":"Steam"}`).status() == 200
+    expect admin().post("/lessons/1/withdraw", "").status() == 200
+    peroxide = join(atom_of(h2o, 1, revision: 2), atom_of(h2o, 1, revision: 2))
+    expect edit_card(admin(), h2o, peroxide, revision: 2).status() == 200
+    expect admin().get("/lessons/1").json_at("stages.1.unbalanced") == `{"O":2}`
+  })
+}
+
+test "a lesson that would be both short and unbalanced is refused as short" {
+  with_classroom(() => {
+    _ = post_lesson(burning(kit_id: add_kit(kit(1, 4, oxygen: 4))))
+    expect publish(1).status() == 200
+    expect is_refused(edit_card(admin(), h2o, doubled(h2o)), 409, "kit_too_small")
+  })
+}
+
+// An edit checks 100 lessons at a time.
+test "a later lesson that would be short comes before earlier ones that wouldn't balance" {
+  with_classroom(() => {
+    for id in 1..=100 {
+      _ = post_lesson(burning())
+      expect publish(id).status() == 200
+    }
+
+    last = add_published(add_kit(kit(0, 2, oxygen: 1)), [(h2o, 1)])
+    expect edit_card(admin(), h2o, doubled(h2o)).text_at("error")
+      == "published lesson {last} would need 1 more oxygen than its kit contains"
+  })
+}
+
+test "two authors at once can't unbalance a reaction with changes that are each allowed alone" {
+  with_classroom(() => {
+    (ann, bo) = (add_account("ann", "author"), add_account("bo", "author"))
+
+    // Ann either publishes the reaction, or makes a stage of a published lesson into one.
+    is_published = each(false, true)
+    _ = post_lesson(burning(reactions: if is_published { "[]" } else { "[2]" }))
+    if is_published { expect publish(1).status() == 200 }
+
+    replies = simulate(only: [], () => tasks.map_index(2, i => if i == 0 {
+      edit_card(bo, h2o, doubled(h2o))
+    } else if is_published {
+      ann.put("/lessons/1", burning())
+    } else {
+      ann.post("/lessons/1/publish", "")
+    }))
+
+    expect replies.count(reply => reply.status() == 200) == 1
+    expect replies.any(reply => is_refused(reply, 409, "unbalanced"))
+    shown = ann.get("/lessons/1")
+    expect shown.json_at("is_published") == "false" or shown.json_at("stages.1.unbalanced") == `{}`
+  })
+}
+
 // ## A plain model of lessons and kits
 // The proofs can't see which rows a statement finds, so this compares those with a model. Each of
-// its cards is a row of carbons, so a card or a kit is just a number of those.
+// its cards is a row of one piece, and it finds a stage's needs by playing the lesson through.
 
-data ModelLesson { kit: Int, cards: List<(Int, Int)>, is_published: Bool = false }
-data Catalog { cards: List<Int>, kits: List<Int>, lessons: List<ModelLesson> }
+const model_pieces: List<Piece> = [:carbon, :sulfur_4, :sulfur_6]
 
-fn Catalog.need(self, of: ModelLesson) -> Int {
-  of.cards.sum(((card, copies)) => @cards[card - 1] * copies)
+data ModelCard { piece: Piece, size: Int }
+data ModelEntry { card: Int, copies: Int, stage: Int = 1, until: Int = 1 }
+
+data ModelLesson {
+  kit: Int,
+  cards: List<ModelEntry>,
+  reactions: List<Int> = [],
+  is_published: Bool = false,
 }
 
-fn Catalog.is_allowed(self) -> Bool {
-  @lessons.all(each => not each.is_published or @need(each) <= @kits[each.kit - 1])
+// A kit is a heap of loose pieces.
+data Catalog { cards: List<ModelCard>, kits: List<List<Piece>>, lessons: List<ModelLesson> }
+
+fn Catalog.heap(self, entries: [ModelEntry]) -> List<Piece> {
+  entries.flat_map(each => {
+    card = @cards[each.card - 1]
+    List.filled(card.size * each.copies, card.piece)
+  })
 }
 
-// What a teacher with this many carbons should be told, as JSON.
-fn Catalog.verdicts(self, carbons: Int, card: Int?) -> Text {
+// Returns the pieces that are in use in each stage.
+fn Catalog.play(self, of: ModelLesson) -> List<List<Piece>> {
+  var standing = List<ModelEntry>(), in_use = List<List<Piece>>()
+  for stage in 1..=(of.cards.map(each => each.stage).max() else 0) {
+    standing.retain(each => each.until != stage - 1)
+    standing.extend(of.cards.filter(each => each.stage == stage))
+    in_use.push(@heap(standing))
+  }
+
+  in_use
+}
+
+// Returns the most of each piece that one of the heaps has beyond those in the box.
+fn lacking(heaps: [List<Piece>], box: [Piece]) -> Map<Piece, Int> {
+  var most = Map<Piece, Int>()
+  for piece in model_pieces {
+    for heap in heaps {
+      short = heap.count(each => each == piece) - box.count(each => each == piece)
+      if short > (most.get(piece) else 0) { most[piece] = short }
+    }
+  }
+
+  most
+}
+
+fn Catalog.unbalanced(self, of: ModelLesson, stage: Int) -> Map<Text, Int> {
+  var extra = Map.of(["C", "S"], symbol => (copy symbol, 0))
+  if of.reactions.has(stage) {
+    for piece in @heap(of.cards.filter(each => each.stage == stage)) { extra[piece.element] += 1 }
+    for piece in @heap(of.cards.filter(each => each.until == stage - 1)) {
+      extra[piece.element] -= 1
+    }
+  }
+
+  extra.retain((_, count) => count != 0)
+  extra
+}
+
+// The code that a change which led to this catalog should be refused with.
+fn Catalog.refusal(self) -> Text? {
+  shown = @lessons.filter(each => each.is_published)
+  if shown.any(each => not lacking(@play(each), @kits[each.kit - 1]).is_empty()) {
+    "kit_too_small"
+  } else if shown.any(
+    each => each.reactions.any(stage => not @unbalanced(each, stage).is_empty())
+  ) {
+    "unbalanced"
+  } else {
+    none
+  }
+}
+
+// What a teacher with this box should be told, as JSON.
+fn Catalog.verdicts(self, box: [Piece], card: Int?) -> Text {
   var items = List<Text>()
   for at, each in @lessons {
     if not each.is_published { continue }
-    if card is some(id) and not each.cards.any(entry => entry.0 == id) { continue }
-    short = @need(each) - carbons
-    missing = if short > 0 { json.object().put("carbon", short) } else { json.object() }
-    verdict = json.object().put("lesson", at + 1).put("title", "A lesson")
-    short_stages: List<Int> = if short > 0 { [1] } else { [] }
+    if card is some(id) and not each.cards.any(listed => listed.card == id) { continue }
+    heaps = @play(each)
+    short_stages = List
+      .filled_by(heaps.size, before => before + 1)
+      .filter(stage => not lacking(heaps[stage - 1..stage], box).is_empty())
+    verdict = json.object()
+      .put("lesson", at + 1)
+      .put("title", "A lesson")
+      .put("can_build", short_stages.is_empty())
     items.push(
-      verdict.put("can_build", short <= 0)
-        .object("missing", missing)
-        .put("short_stages", short_stages)
-        .finish()
+      verdict.put("missing", lacking(heaps, box)).put("short_stages", short_stages).finish()
     )
   }
 
   "[{items.join(",")}]"
 }
 
-fn carbon_row(size: Int) -> Text {
+fn Catalog.expect_shown(self, id: Int) {
+  (shown, of) = (admin().get("/lessons/{id}"), @lessons[id - 1])
+  heaps = @play(of)
+  expect shown.json_at("needs") == json.encode(lacking(heaps, []))
+  expect shown.json_at("missing") == json.encode(lacking(heaps, @kits[of.kit - 1]))
+  expect of_each_stage(shown, "needs") == heaps.map(heap => json.encode(lacking([heap], [])))
+  expect of_each_stage(shown, "unbalanced")
+    == List.filled_by(heaps.size, at => json.encode(@unbalanced(of, at + 1)))
+}
+
+fn row_of(piece: Piece, size: Int) -> Text {
   json.object()
     .put("type", "draw")
-    .put("atoms", List.filled(size, pieces.Piece.carbon))
+    .put("atoms", List.filled(size, piece))
     .put("bonds", List.filled_by(size - 1, at => Bond { from: at + 1, to: at + 2 }))
     .put("steps", List.filled_by(size, at => [at + 1]))
     .finish()
 }
 
+fn carbon_row(size: Int) -> Text { row_of(:carbon, size) }
+
+fn kit_of(box: [Piece]) -> Text {
+  json.object().put("name", "A kit").put("pieces", lacking([box], [])).finish()
+}
+
+fn box_with(count: fn() -> Int) -> List<Piece> {
+  var box = List<Piece>()
+  for piece in model_pieces { box.grow_by(count(), piece) }
+  box
+}
+
+fn Catalog.random_lesson(self, edit rng: random.Rng) -> ModelLesson {
+  last = 1 + rng.below(3)
+  var cards = List<ModelEntry>(), reactions = List<Int>()
+  for at in 0..last + rng.below(3) {
+    stage = if at < last { at + 1 } else { 1 + rng.below(last) }
+    until = if rng.below(3) == 0 { stage + rng.below(last - stage + 1) } else { stage }
+    cards.push(ModelEntry { card: 1 + rng.below(3), copies: 1 + rng.below(2), stage, until })
+  }
+
+  // A reaction seldom balances by chance, so most get as many atoms on each side.
+  for stage in 2..=last {
+    if rng.below(2) == 0 { continue }
+    reactions.push(stage)
+    if rng.below(4) == 0 { continue }
+    cards[stage - 2].copies = @cards[cards[stage - 1].card - 1].size
+    cards[stage - 1].copies = @cards[cards[stage - 2].card - 1].size
+  }
+
+  rng.shuffle(edit cards)
+  ModelLesson { kit: 1 + rng.below(3), cards, reactions }
+}
+
 // Sends the server one change, and makes it in the model whether or not that's allowed.
-fn Catalog.change_at_random(edit self, edit rng: random.Rng) -> Reply {
-  id = 1 + rng.below(3)
-  match rng.below(6) {
+fn Catalog.change_at_random(edit self, edit rng: random.Rng, id: Int) -> Reply {
+  match rng.below(7) {
     0 => {
-      @cards[id - 1] = 1 + rng.below(4)
+      card = ModelCard { piece: model_pieces[rng.below(3)], size: 1 + rng.below(4) }
+      @cards[id - 1] = card
       revision = admin().get("/cards/{id}").int_at("revision")
-      edit_card(admin(), id, carbon_row(@cards[id - 1]), revision)
+      edit_card(admin(), id, row_of(card.piece, card.size), revision)
     }
     1 => {
-      @kits[id - 1] = rng.below(12)
-      admin().put("/kits/{id}", kit(@kits[id - 1], 0))
+      @kits[id - 1] = box_with(() => rng.below(16))
+      admin().put("/kits/{id}", kit_of(@kits[id - 1]))
     }
-    2 => {
-      edit changed = @lessons[id - 1]
-      changed.kit = 1 + rng.below(3)
-      changed.cards = List.filled_by(1 + rng.below(3), _ => (1 + rng.below(3), 1 + rng.below(2)))
-      admin().put("/lessons/{id}", lesson(changed.kit, changed.cards))
+    2 | 3 => {
+      changed = ModelLesson {
+        ..@random_lesson(edit rng),
+        is_published: @lessons[id - 1].is_published,
+      }
+
+      @lessons[id - 1] = changed
+      entries = changed.cards.map(each => entry(each.card, each.stage, each.until, each.copies))
+      admin().put(
+        "/lessons/{id}",
+        with_reactions(staged(entries, changed.kit), json.encode(changed.reactions)),
+      )
     }
-    3 => {
+    4 => {
       @lessons[id - 1].is_published = false
       admin().post("/lessons/{id}/withdraw", "")
     }
@@ -1079,35 +1289,43 @@ test "an edit is refused, and a kit can build a lesson, exactly when the model s
   with_server(() => {
     var rng = random.new(seed), model = Catalog { cards: [], kits: [], lessons: [] }
     for id in 1..=3 {
-      _ = (add_card(admin(), carbon_row(id)), add_kit(kit(6, 0)))
+      (piece, stock) = (model_pieces[id - 1], box_with(() => 6))
+      _ = (add_card(admin(), row_of(piece, id)), add_kit(kit_of(stock)))
       _ = admin().post("/lessons", lesson(id, [(id, 1)]))
-      model.cards.push(id)
-      model.kits.push(6)
-      model.lessons.push(ModelLesson { kit: id, cards: [(id, 1)] })
+      model.cards.push(ModelCard { piece, size: id })
+      model.kits.push(stock)
+      model.lessons.push(ModelLesson { kit: id, cards: [ModelEntry { card: id, copies: 1 }] })
     }
 
     tom = add_account("tom", "teacher")
-    carbons = 2 + rng.below(5)
-    own = "/my-kits/{tom.post("/my-kits", kit(carbons, 0)).int_at("id")}/lessons"
-    for _ in 0..60 {
+    box = box_with(() => 2 + rng.below(5))
+    own = "/my-kits/{tom.post("/my-kits", kit_of(box)).int_at("id")}/lessons"
+    for _ in 0..100 {
       var changed = copy model
-      reply = changed.change_at_random(edit rng)
-      if changed.is_allowed() {
+      id = 1 + rng.below(3)
+      reply = changed.change_at_random(edit rng, id)
+      if changed.refusal() is some(code) {
+        expect is_refused(reply, 409, code)
+      } else {
         expect reply.status() == 200
         model = changed
-      } else {
-        expect is_refused(reply, 409, "kit_too_small")
       }
 
+      model.expect_shown(id)
       card = 1 + rng.below(3)
-      expect tom.get(own).json_at("items") == model.verdicts(carbons, none)
-      expect tom.get("{own}?card={card}").json_at("items") == model.verdicts(carbons, card)
+      expect tom.get(own).json_at("items") == model.verdicts(box, none)
+      expect tom.get("{own}?card={card}").json_at("items") == model.verdicts(box, card)
     }
   })
 }
 
 // ## Every route
 // These find the routes by themselves, including any that are added later.
+
+// A reaction that takes a model apart and builds it again.
+fn rebuilt(card: Int) -> Text {
+  with_reactions(staged([entry(card, 1, until: 1), entry(card, 2)], kit_id: 1), "[2]")
+}
 
 // Makes the maker's cards, kits and lessons, which all teachers share.
 fn stock_catalog() {
@@ -1116,6 +1334,7 @@ fn stock_catalog() {
   _ = add_card(admin(), doubled(card))
   _ = edit_card(admin(), card, doubled(card))
   _ = add_card(admin(), cut(card, 1, 5, revision: 2))
+  _ = publish(post_lesson(rebuilt(2)).int_at("id"))
 }
 
 fn with_catalog(scene: fn()) {
@@ -1141,6 +1360,9 @@ fn set_up_teacher(name: Str) -> Customer {
   _ = author.delete("/cards/{spare}")
   draft = author.post("/lessons", lesson(1, [(card, 1)])).int_at("id")
   _ = author.put("/lessons/{draft}", lesson(1, [(card, 1), (1, 1)], title: "Not announced yet"))
+
+  reaction = author.post("/lessons", rebuilt(card)).int_at("id")
+  _ = author.put("/lessons/{reaction}", rebuilt(2))
 
   kit_name = "{name}'s own kit"
   own = teacher.post("/my-kits", kit(2, 6, name: kit_name)).int_at("id")
