@@ -54,6 +54,12 @@ spec fn was_seen_to_balance(lesson: LessonWithKit) -> Bool {
   }
 }
 
+spec fn is_among(batches: [[LessonWithKit]], lesson: LessonWithKit) -> Bool {
+  any batch in batches {
+    any other in batch { identical(other, lesson) }
+  }
+}
+
 // The plans are read in batches, so that a kit with many lessons doesn't take much memory.
 fn check_all(edit tx: Tx, lessons: sql.Rows<Lessons>) {
   // It only passes if every lesson that it finds fits its kit, and balances.
@@ -77,7 +83,7 @@ fn check_all(edit tx: Tx, lessons: sql.Rows<Lessons>) {
 
   for batch in affected.chunks(100) {
     invariant every lesson in affected {
-      was_seen_to_fit(lesson) or _rest.remaining().any(later => later.has(lesson))
+      was_seen_to_fit(lesson) or is_among(_rest.remaining(), lesson)
     }
 
     check_batch(edit tx, batch)
@@ -86,7 +92,7 @@ fn check_all(edit tx: Tx, lessons: sql.Rows<Lessons>) {
   with_reactions = affected.filter(lesson => not lesson.reactions.is_empty())
   for batch in with_reactions.chunks(100) {
     invariant every lesson in with_reactions {
-      was_seen_to_balance(lesson) or _rest.remaining().any(later => later.has(lesson))
+      was_seen_to_balance(lesson) or is_among(_rest.remaining(), lesson)
     }
 
     check_reactions(edit tx, batch)
@@ -140,8 +146,14 @@ fn check_reactions(edit tx: Tx, batch: [LessonWithKit]) {
   }
 
   plan_of = plans.load_all(edit tx, batch.map(lesson => lesson.id))
-  for lesson in batch {
-    for stage in lesson.reactions {
+  for at, lesson in batch {
+    invariant every earlier in batch[..at] { was_seen_to_balance(earlier) }
+
+    for done, stage in lesson.reactions {
+      invariant every earlier in lesson.reactions[..done] {
+        balance.balances(plan_of[lesson.id].builds, earlier)
+      }
+
       for element, count in balance.unbalanced(plan_of[lesson.id].builds, stage) {
         fail imbalance(lesson.id, stage, element, count)
       }

@@ -92,7 +92,33 @@ pub fn missing(builds: [Build], kit: Counts) -> Map<Piece, Int> {
 }
 
 // Returns the smallest kit that will do.
-pub fn needs(builds: [Build]) -> Map<Piece, Int> { missing(builds, Counts()) }
+pub fn needs(builds: [Build]) -> Map<Piece, Int> {
+  // A class that starts with just these never runs out of a piece.
+  claim every piece: Piece {
+    every stage: Stage {
+      left_in_box(builds, piece, result.get(piece) else 0, stage) >= 0
+    }
+  }
+
+  // One that starts with fewer of any piece does.
+  claim every piece: Piece {
+    every fewer in 0..(result.get(piece) else 0) {
+      any stage: Stage { left_in_box(builds, piece, fewer, stage) < 0 }
+    }
+  }
+
+  missing(builds, Counts())
+}
+
+// How many of a piece a class has left, once it has played the lesson through to this stage.
+spec fn left_in_box(builds: [Build], piece: Piece, stock: Int, stage: Int) -> Int {
+  claim result == stock - total(builds, stage, piece)
+
+  if stage <= 0 { return stock }
+  left_in_box(builds, piece, stock, stage - 1)
+    + taken_apart(builds, stage, piece)
+    - built(builds, stage, piece)
+}
 
 // Returns what each stage needs, in order. Pieces that it doesn't use are left out.
 pub fn needs_by_stage(builds: [Build]) -> List<Map<Piece, Int>> {
@@ -102,8 +128,28 @@ pub fn needs_by_stage(builds: [Build]) -> List<Map<Piece, Int>> {
   }
 
   var stages = List.filled(stage_count(builds), Map<Piece, Int>())
-  for piece in Piece.all {
+  for done, piece in Piece.all {
+    invariant stages.size == stage_count(builds)
+    invariant every index, counts in stages {
+      every other: Piece {
+        (counts.get(other) else 0)
+          == if Int(other) < done { total(builds, index + 1, other) } else { 0 }
+      }
+    }
+
     for at, count in needed(builds, piece) {
+      invariant stages.size == stage_count(builds)
+      invariant every index, counts in stages {
+        every other: Piece {
+          (counts.get(other) else 0)
+            == if Int(other) < done or (other == piece and index < at) {
+              total(builds, index + 1, other)
+            } else {
+              0
+            }
+        }
+      }
+
       if count > 0 { stages[at][piece] = count }
     }
   }
@@ -117,6 +163,12 @@ pub fn short_stages(builds: [Build], kit: Counts) -> List<Int> {
 
   var short = List<Int>()
   for at, counts in needs_by_stage(builds) {
+    invariant every stage: Int {
+      short.has(stage) == (1 <= stage <= at and not stage_fits(builds, stage, kit))
+    }
+
+    invariant every index in 1..short.size { short[index - 1] < short[index] }
+
     if counts.any((piece, count) => count > (kit.get(piece) else 0)) { short.push(at + 1) }
   }
 
