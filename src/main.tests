@@ -1234,13 +1234,25 @@ fn Catalog.random_lesson(self, edit rng: random.Rng) -> ModelLesson {
     cards.push(ModelEntry { card: 1 + rng.below(3), copies: 1 + rng.below(2), stage, until })
   }
 
-  // A reaction seldom balances by chance, so most get as many atoms on each side.
+  // A reaction seldom balances by chance, so most are made to build what they take apart, from any
+  // cards of the same elements.
   for stage in 2..=last {
-    if rng.below(2) == 0 { continue }
+    if rng.below(3) == 0 { continue }
     reactions.push(stage)
-    if rng.below(4) == 0 { continue }
-    cards[stage - 2].copies = @cards[cards[stage - 1].card - 1].size
-    cards[stage - 1].copies = @cards[cards[stage - 2].card - 1].size
+    reactants = cards.filter(each => each.until == stage - 1)
+    if reactants.is_empty() or rng.below(4) == 0 { continue }
+    cards.retain(each => each.stage != stage)
+    for each in reactants {
+      (card, atoms) = (1 + rng.below(3), @heap([each]))
+      ModelCard { piece, size } = @cards[card - 1]
+      cards.push(
+        if piece.element == atoms[0].element and atoms.size % size == 0 {
+          ModelEntry { card, copies: atoms.size / size, stage, until: stage }
+        } else {
+          ModelEntry { ..each, stage, until: stage }
+        }
+      )
+    }
   }
 
   rng.shuffle(edit cards)
@@ -1322,9 +1334,10 @@ test "an edit is refused, and a kit can build a lesson, exactly when the model s
 // ## Every route
 // These find the routes by themselves, including any that are added later.
 
-// A reaction that takes a model apart and builds it again.
+// Two reactions, which each take a model apart and build it again.
 fn rebuilt(card: Int) -> Text {
-  with_reactions(staged([entry(card, 1, until: 1), entry(card, 2)], kit_id: 1), "[2]")
+  entries = [entry(card, 1, until: 1), entry(card, 2), entry(card, 3)]
+  with_reactions(staged(entries, kit_id: 1), "[2,3]")
 }
 
 // Makes the maker's cards, kits and lessons, which all teachers share.
