@@ -8,7 +8,7 @@ import urllib.error
 import urllib.request
 
 TOKEN = "the-admin-token-for-this-script"
-MAX_ATOMS, MAX_CARDS, MAX_COPIES, PAGE = 2000, 100, 1000, 100
+MAX_ATOMS, MAX_CARDS, MAX_COPIES, MAX_STAGES, PAGE = 2000, 100, 1000, 100, 100
 
 
 def call(method, path, body=None, status=200, label=None):
@@ -117,12 +117,60 @@ def largest_lessons():
     assert item["lesson"] == last and item["missing"] == {"carbon": 1000}
 
 
+def one_of_each(pieces):
+    """A row of five sulfur_6, with each of the other pieces bonded to one of them."""
+    atoms = ["sulfur_6"] * 5 + [piece for piece in pieces if piece != "sulfur_6"]
+    bonds = [{"from": a, "to": a + 1} for a in range(1, 5)]
+    bonds += [{"from": 1 + a % 5, "to": a} for a in range(6, len(atoms) + 1)]
+    return {"type": "draw", "atoms": atoms, "bonds": bonds, "steps": [list(range(1, len(atoms) + 1))]}
+
+
+def largest_stages():
+    pieces = [listing["piece"] for listing in call("GET", "/pieces")]
+    recipe = one_of_each(pieces)
+    cards = [add_card(recipe) for _ in range(MAX_CARDS)]
+    stock = {"name": "A kit", "pieces": {piece: 1_000_000 for piece in pieces}}
+    kit = call("POST", "/kits", stock, 201)["id"]
+    stages = list(range(1, MAX_STAGES + 1))
+    entries = [{"card": card["id"], "copies": MAX_COPIES, "stage": stage} for card, stage in zip(cards, stages)]
+    standing = {"title": "A lesson", "kit": kit, "cards": [{**entry, "until": MAX_STAGES} for entry in entries]}
+    reacting = {"title": "A lesson", "kit": kit, "cards": entries, "reactions": stages[1:]}
+
+    for plan in [standing] * PAGE + [reacting] * (PAGE + 1):
+        last = call("POST", "/lessons", plan, 201)["id"]
+        call("POST", f"/lessons/{last}/publish")
+
+    shown = call("PUT", f"/lessons/{last}", standing, label="replace a lesson of the most stages")
+    assert [stage["needs"]["carbon"] for stage in shown["stages"]] == [MAX_COPIES * stage for stage in stages]
+
+    # Only the last lesson has this card, in its last stage.
+    odd = add_card(recipe)
+    reacting["cards"][-1]["card"] = odd["id"]
+    call("PUT", f"/lessons/{last}", reacting, label="replace it with one of the most reactions")
+    assert call("GET", f"/lessons/{last}", label="read that lesson")["needs"]["carbon"] == MAX_COPIES
+
+    stock["pieces"]["carbon"] -= 1
+    call("PUT", f"/kits/{kit}", stock, label="edit a kit that all of those lessons use")
+    swapped = {**recipe, "atoms": ["sulfur_4" if atom == "sulfur" else atom for atom in recipe["atoms"]]}
+    edit(cards[0], swapped, label="swap a piece for another of its element, in a card that they all use")
+    no_carbon = {**recipe, "atoms": ["silicon" if atom == "carbon" else atom for atom in recipe["atoms"]]}
+    assert edit(cards[1], no_carbon, 409, "refuse an edit that unbalances them")["code"] == "unbalanced"
+    refusal = edit(odd, no_carbon, 409)
+    assert refusal["error"] == f"stage 100 of published lesson {last} would build 1000 fewer C than it takes apart"
+
+    stock["pieces"]["carbon"] = MAX_COPIES
+    own = call("POST", "/my-kits", stock, 201)["id"]
+    page = call("GET", f"/my-kits/{own}/lessons?card={cards[0]['id']}", label="check a page of them against a teacher's kit")
+    assert [item["short_stages"] for item in page["items"]] == [stages[1:]] * PAGE
+
+
 with open("server.log", "w") as log:
     server = subprocess.Popen([os.environ["PROGRAM"]], env={**os.environ, "ADMIN_TOKEN": TOKEN}, stderr=log)
     try:
         wait_until_up()
         largest_cards()
         largest_lessons()
+        largest_stages()
     finally:
         server.terminate()
         server.wait()
