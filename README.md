@@ -1,6 +1,6 @@
 # Molecule Cards
 
-An HTTP service on Postgres for the maker of a classroom molecule kit. Authors draw building cards, or make them by joining and cutting others, and the service adjusts the hydrogens and repairs the assembly steps. They publish lessons that use those cards, and teachers ask which lessons their own kits can build.
+An HTTP service on Postgres for the maker of a classroom molecule kit. Authors draw building cards, or make them by joining and cutting others, and the service adjusts the hydrogens and repairs the assembly steps. They publish lessons that build those cards in stages, with reactions that balance, and teachers ask which lessons their own kits can build.
 
 ## Running it
 It needs Postgres 14 or later. Build it with `stet build`, and start it on an empty database, where it creates its own tables:
@@ -39,6 +39,20 @@ api /cards/2 -X PATCH --json '{"revision": 1, "molecule": {"type": "cut",
   "card": 2, "revision": 1, "keep": 1, "remove": 3}}'
 api "/my-kits/$own/lessons?card=2"
 
+# A reaction: two peroxides are taken apart, and rebuilt as two waters and an O2.
+api /cards --json '{"name": "Hydrogen peroxide", "molecule": {"type": "join",
+  "first": {"card": 1, "revision": 1, "atom": 1},
+  "second": {"card": 1, "revision": 1, "atom": 1}}}'
+api /cards --json '{"name": "Oxygen", "molecule": {"type": "draw",
+  "atoms": ["oxygen", "oxygen"], "bonds": [{"from": 1, "to": 2, "order": 2}], "steps": [[1, 2]]}}'
+api /lessons --json '{"title": "Fizz", "kit": 1, "reactions": [2], "cards": [
+  {"card": 3, "copies": 2}, {"card": 1, "copies": 2, "stage": 2}, {"card": 4, "stage": 2}]}'
+api /lessons/2/publish -X POST
+
+# Without the O2, this is refused: stage 2 would build 2 fewer O than it takes apart.
+api /lessons/2 -X PUT --json '{"title": "Fizz", "kit": 1, "reactions": [2], "cards": [
+  {"card": 3, "copies": 2}, {"card": 1, "copies": 2, "stage": 2}]}'
+
 # Give a teacher an account and a token.
 api /accounts --json '{"name": "Tom", "role": "teacher"}'
 api /accounts/2/token -X POST
@@ -55,18 +69,23 @@ Every route but `GET /healthz` takes a bearer token. An account is a `teacher`, 
 | `POST /cards` | author | Adds a card from `{name, molecule}` |
 | `PATCH /cards/:id` | author | Takes the card's current `revision`, with a new `name`, `molecule` or both |
 | `POST /kits`, `PUT /kits/:id` | author | Saves one of the maker's kits, as `{name, pieces}` |
-| `POST /lessons`, `PUT /lessons/:id` | author | Saves a lesson, as `{title, kit, cards}`. A new one is a draft |
+| `POST /lessons`, `PUT /lessons/:id` | author | Saves a lesson, as `{title, kit, cards, reactions}`. A new one is a draft |
 | `POST /lessons/:id/publish` or `/withdraw` | author | Publishes a lesson, or makes it a draft again |
 | `DELETE /cards/:id`, `/kits/:id` or `/lessons/:id` | author | Deletes it, unless it's a card or a kit that a lesson uses |
 | `GET` or `POST /my-kits`, and `GET`, `PUT` or `DELETE /my-kits/:id` | teacher | Keeps the caller's own kits, as `{name, pieces}` |
-| `GET /my-kits/:id/lessons` | teacher | Says of each published lesson whether that kit `can_build` it, and what's `missing`. `?card=ID` keeps just those that use a card |
+| `GET /my-kits/:id/lessons` | teacher | Says of each published lesson whether that kit `can_build` it, what's `missing`, and which are its `short_stages`. `?card=ID` keeps just those that use a card |
 
 A `molecule` has one of three types. Atoms are numbered from 1, and a bond's `order` is 1, 2 or 3, or 1 if it's left out.
 - **`draw`** lists the `atoms`, the `bonds`, and the atoms that each of the `steps` places.
 - **`join`** copies two cards, and makes a bond of the given `order` between an atom of each. It takes hydrogens off those atoms to make room.
 - **`cut`** copies a card, breaks the bond between `keep` and `remove`, and drops everything on the side of `remove`. Hydrogens fill the gap.
 
-A list comes in pages of up to 100, so pass its `next` as `?after=`. A write that's sent again with the same `Idempotency-Key` header isn't done twice, apart from a request for a token. A refusal has an `error` in words, and usually a `code`. Its status is 400 for a malformed request, 422 for a molecule or a lesson that can't be made, 409 for a conflict such as `kit_too_small`, `wrong_revision` or `in_use`, and 429 for too many saves of one's own kits.
+Each of a lesson's `cards` is `{card, copies, stage, until}`. Its models are built in `stage`, and stand through `until`. `copies` and `stage` default to 1, and `until` to the entry's `stage`. A stage begins by taking apart the models whose `until` was the stage before, and then builds its own. Stages are numbered from 1 to at most 100, each has to build something, and an `until` lies between its entry's stage and the last.
+- **`needs`** are, for each piece, the most that any stage needs for all of the models that stand in it.
+- **`reactions`** lists the stages, after the first, that have to build exactly the atoms that they take apart. That goes by element, so `sulfur_4` balances `sulfur_6`. A draft may be unbalanced, but no edit may unbalance a published lesson. So to change the cards on both sides of a reaction, withdraw it first.
+- **`stages`**, in a reply, gives each `stage` with what to `take_apart` and `build`, its `needs`, and what's `unbalanced`: the atoms that a reaction builds less those that it takes apart, as in `{"H": -2, "O": -1}`.
+
+A list comes in pages of up to 100, so pass its `next` as `?after=`. A write that's sent again with the same `Idempotency-Key` header isn't done twice, apart from a request for a token. A refusal has an `error` in words, and usually a `code`. Its status is 400 for a malformed request, 422 for a molecule or a lesson that can't be made, such as `bad_stages`, 409 for a conflict such as `kit_too_small`, `unbalanced`, `wrong_revision` or `in_use`, and 429 for too many saves of one's own kits. An edit that would leave published lessons both short and unbalanced gets `kit_too_small`.
 
 ## What's checked
 **Proved, of molecules**
@@ -82,11 +101,13 @@ These proofs stop at the molecule in memory, and cover the calls that don't pani
 
 **Proved, of lessons and kits**
 - A molecule's pieces are counted exactly.
-- A teacher gets one verdict for each lesson on the page. Its `can_build` and `missing` are exactly right for the kit that was read, and for every card and copy that was read for that lesson.
-- Editing a card, a kit or a lesson, or publishing one, only succeeds if a check passes after its last write. That check passes only if every published lesson that it finds fits its kit, and says `kit_too_small` only of one that doesn't, with the true shortfall.
+- A lesson's stages and reactions pass the check for `bad_stages` exactly when they keep the rules above, with no reaction listed twice.
+- A class that starts with exactly a lesson's needs never runs out of a piece as it takes apart and builds, and one with fewer of any piece does. Each stage's needs, and each reaction's surplus of every element, are counted exactly. A reaction with no surplus leaves as many atoms of each element standing as there were before it.
+- A teacher gets one verdict for each lesson on the page. Its `can_build`, `missing` and `short_stages` are exactly right for the kit that was read, and for every card, copy and stage that was read for that lesson.
+- Editing a card, a kit or a lesson, or publishing one, only succeeds if a check passes after its last write. That check passes only if every published lesson that it finds fits its kit in every stage, and each of its reactions balances. It says `kit_too_small` only of one that doesn't fit, with the true shortfall. It says `unbalanced` only once they all fit, and of a reaction that doesn't balance, with the true surplus.
 - Only the handlers that src/main.stet lists can write the maker's cards, kits and lessons.
 
-A proof can't see what a SQL statement does. So finding the affected lessons and their cards is only tested, and so is that adding, deleting and withdrawing need no check. Postgres checks the rule itself, as below.
+A proof can't see what a SQL statement does. So saving a lesson's stages, and finding the affected lessons with their cards and reactions, are only tested, and so is that adding, deleting and withdrawing need no check. Postgres checks both rules itself, as below.
 
 **Proved, of privacy**
 - A request reaches teachers' kits only as the caller's own.
@@ -96,14 +117,15 @@ These say which of the functions in src/access.stet a request uses. They trust t
 
 **Checked at run time**
 - A drawing, and a card that's read from the database, are checked against the molecule's rules, including that it's connected. A card is read back before a change to it is committed.
-- At each commit, whichever program wrote, Postgres checks that a published lesson fits its kit, and that every lesson has a card. It checks that a card's counts match its atoms, that no atom has more bonds than sockets, that a bond's atoms are on its card, and that no step is empty and no atom's number is skipped. It doesn't check that a card is connected.
+- At each commit, whichever program wrote, Postgres checks that every stage of a published lesson fits its kit, that its reactions balance, and that every lesson has a card. It checks that a card's counts match its atoms, that no atom has more bonds than sockets, that a bond's atoms are on its card, and that no step is empty and no atom's number is skipped. It doesn't check that a card is connected, or that every stage builds something.
 
 **Only tested**
-- Which edits are refused for a kit's sake and what teachers are told, through the routes and the database, against a plain model. Also edits that race.
+- Which edits are refused for a kit's or a reaction's sake and what teachers are told, through the routes and the database, against a plain model. Also edits that race.
+- That a lesson's reply shows the needs and surpluses that were counted, its `take_apart` and `build`, an entry's defaults, and the words of `bad_stages`.
 - That a valid drawing is accepted, the order of a result's new hydrogens, which refusal a join gets, and that the instructions take each piece and make each bond once. Joins and cuts are also compared with a slow model on random molecules.
 - That a join or a cut leaves the stored cards that it copies as they were.
 - Roles, on every route, and that an account's earlier tokens stop working.
 - That others get the same replies whether or not a teacher has a kit, and that a teacher gets the same ones whether a lesson is a draft, withdrawn or deleted. How long a reply takes isn't compared.
 - That a teacher's saves can only add so many rows in an hour.
-- That Postgres gives each piece the same sockets as the program, and that the first release's data is migrated.
+- That Postgres gives each piece the same sockets as the program, that a piece's name gives its element as Postgres assumes, and that earlier releases' data is migrated.
 - The largest cards and lessons, which test/largest.py sends to the built server.
