@@ -182,6 +182,8 @@ fn needed(builds: [Build], piece: Piece) -> List<Int> {
     (result.get(stage - 1) else 0) == total(builds, stage, piece)
   }
 
+  claim every build in builds { (build.pieces.get(piece) else 0) <= result[build.stage - 1] }
+
   var totals = List.filled(stage_count(builds), 0)
   for build in builds {
     count = build.copies * (build.pieces.get(piece) else continue)
