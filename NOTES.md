@@ -11,10 +11,12 @@ None. The owner has settled the earlier ones, and their answers are among the ru
 5. No stage of a published lesson needs more pieces than its kit contains.
 6. A teacher is told that their kit can build a lesson exactly when it can.
 7. Only authors change cards, kits and lessons, and nobody else sees or changes a teacher's own kits, or can tell that they exist, unless an admin signs in as that teacher (below).
-8. Only authors see a draft lesson.
+8. Only authors see a draft lesson, or can tell which cards it uses.
 9. An account has at most one token that works.
 10. A kit with exactly a lesson's `needs` gets through every stage, and one with fewer of any piece doesn't.
 11. Every reaction in a published lesson balances, whatever is edited, even by two authors at once.
+12. The `lesson_count` that someone is shown for a card is the number of lessons that `GET /lessons?card=` lists for them, over all pages.
+13. An author can delete a card exactly when they're shown a `lesson_count` of 0.
 
 ## Other rules
 - A card is one connected molecule, with at most one bond between two atoms. A double or triple bond takes that many sockets at each end.
@@ -34,6 +36,9 @@ None. The owner has settled the earlier ones, and their answers are among the ru
 - An `unbalanced` refusal names the lowest-numbered lesson that wouldn't balance, its first such stage, and one element.
 - Lessons are numbered in sequence, so a gap shows a teacher that one is a draft or was deleted. It doesn't show which, or anything about it.
 - A teacher's kit is compared with every published lesson, whichever kit it was written for. Not even an admin can list another account's kits. A `?card=` that names no card gives an empty list, as one that no lesson uses does.
+- A `lesson_count` is of the lessons that the caller may see. So a teacher's leaves out drafts, and a card that only drafts use is among a teacher's unused cards, though it can't be deleted.
+- A write that's repeated under its `Idempotency-Key` gets its first reply, with the `lesson_count` as it was then.
+- An empty value gets 400 in `GET /lessons?card=` and `GET /cards?unused=`. So does an id that doesn't fit in 64 bits, as in any other query.
 - A teacher's kit gets a random id of up to 15 digits, so that it says nothing about other people's kits. Kits that were given an id in sequence keep it. They're listed oldest first.
 - An admin can hand out any account's token and use it, and then sees that account's kits. The account's own token stops working.
 - Accounts can't be listed, deleted or given another role. To lock one out, an admin asks for its new token and throws that away. Its kits stay.
