@@ -15,6 +15,7 @@ import ./plans { Plan }
 import ./published
 import ./schedule { Entry, Flaw, NewEntry, Schedule }
 import ./supply { Stage }
+import ./usage
 
 pub fn add_routes(edit router: http.Router<Text>) {
   router.read("GET /lessons", list_lessons)
@@ -57,8 +58,14 @@ data Models { card: Int, copies: Int }
 type Entries = List<NewEntry> where 1 <= it.size <= 100, "must list 1 to 100 cards"
 data NewLesson is Json { title: Name, kit: Int, cards: Entries, reactions: List<Stage> = [] }
 
-fn list_lessons(user: SignedIn<Text>, paging: Paging) -> Page<Summary> {
-  db.page<Summary>(access.visible_lessons(user), "id", paging.page())
+// `card` keeps just the lessons that use that card.
+data Filter { card: Int? = none }
+Filter is http.Query { null_is_none = false }
+
+fn list_lessons(user: SignedIn<Text>, filter: Filter, paging: Paging) -> Page<Summary> {
+  visible = access.visible_lessons(user)
+  lessons = if filter.card is some(card) { usage.lessons_using(card, visible) } else { visible }
+  db.page<Summary>(lessons, "id", paging.page())
 }
 
 fn show_lesson(user: SignedIn<Text>, edit tx: Tx, id: Int) -> Lesson {

@@ -23,6 +23,7 @@ import ./molecule_rows
 import ./pieces
 import ./plans
 import ./published
+import ./usage
 
 // These are all the ways to the maker's tables. A new one would get round the claims below, and
 // those that keep drafts from teachers.
@@ -81,7 +82,7 @@ claim never uses owned.Whole.due_when
 // they read just those of a lesson that they have found among the ones that the caller may see.
 claim never uses access.lesson_cards except [
   plans.read_rows,
-  published.using_card,
+  usage.lessons_using,
   cards.delete_card,
 ]
 

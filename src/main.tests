@@ -1094,6 +1094,106 @@ test "two authors at once can't unbalance a reaction with changes that are each 
   })
 }
 
+// ## Where a card is used
+
+// These are the ids that `with_two_lessons` gives its cards and its lessons.
+const methane_card = 1
+const oxygen_card = 2
+const dioxide_card = 3
+const water_card = 4
+const ethane_card = 5
+const propane_card = 6
+const burning_lesson = 1
+const alkanes_lesson = 2
+
+fn methane_around(card: Int) -> Text {
+  staged([entry(methane_card, 1), entry(card, 2), entry(methane_card, 3, copies: 3)])
+}
+
+// The scene is given an author and a teacher.
+fn with_two_lessons(scene: fn(TestClient, TestClient)) {
+  with_server(() => {
+    for recipe in [
+      copy methane,
+      oxide("oxygen", 1),
+      oxide("carbon", 2),
+      copy water,
+      doubled(methane_card),
+      join(atom_of(methane_card, 1), atom_of(ethane_card, 1)),
+    ] {
+      _ = add_card(admin(), recipe)
+    }
+
+    _ = add_kit(kit(12, 20, oxygen: 6))
+    reactants = [entry(methane_card, 1), entry(oxygen_card, 1, copies: 2)]
+    products = [entry(dioxide_card, 2), entry(water_card, 2, copies: 2)]
+    for body in [staged(reactants[..] + products), methane_around(ethane_card)] {
+      expect publish(post_lesson(body).int_at("id")).status() == 200
+    }
+
+    scene(add_account("ann", "author"), add_account("tom", "teacher"))
+  })
+}
+
+fn lessons_of(client: TestClient, card: Int) -> List<Int> {
+  listed_ids(client.get("/lessons?card={card}"))
+}
+
+test "a card's lessons are listed once each, oldest first, and in the usual form" {
+  with_two_lessons((ann, tom) => {
+    for client in [ann, tom] {
+      expect lessons_of(client, methane_card) == [burning_lesson, alkanes_lesson]
+      expect lessons_of(client, water_card) == [burning_lesson]
+      expect lessons_of(client, propane_card).is_empty()
+      expect client.get("/lessons?card={methane_card}").body == client.get("/lessons").body
+    }
+  })
+}
+
+test "an id that names no card has no lessons, and one that isn't a whole number is refused" {
+  with_two_lessons((ann, _) => {
+    for id in [999_999, 0, -1, Int.max_value()] {
+      reply = ann.get("/lessons?card={id}")
+      expect reply.status() == 200 and reply.json_at("items") == "[]"
+    }
+
+    for word in ["x", "1.5", "1,2", ""] { expect ann.get("/lessons?card={word}").status() == 400 }
+  })
+}
+
+test "a draft is a use of its cards, but only to authors" {
+  with_two_lessons((ann, tom) => {
+    draft = ann.post("/lessons", staged([entry(propane_card, 1)])).int_at("id")
+    expect lessons_of(ann, propane_card) == [draft]
+    expect lessons_of(tom, propane_card).is_empty()
+    expect is_refused(ann.delete("/cards/{propane_card}"), 409, "in_use")
+
+    expect ann.delete("/lessons/{draft}").status() == 204
+    expect lessons_of(ann, propane_card).is_empty()
+    expect ann.delete("/cards/{propane_card}").status() == 204
+  })
+}
+
+test "the lists of where cards are used come in full pages" {
+  set_time_limit(120s)
+  with_two_lessons((ann, tom) => {
+    var with_water: List<Int> = [burning_lesson]
+    for _ in 0..150 {
+      with_water.push(add_published(student_kit, [(water_card, 1)]))
+      _ = add_published(student_kit, [(ethane_card, 1)])
+    }
+
+    for client in [ann, tom] {
+      first = client.get("/lessons?card={water_card}")
+      rest = client.get("/lessons?card={water_card}&after={first.text_at("next")}")
+      expect listed_ids(first) == with_water[..100] and listed_ids(rest) == with_water[100..]
+      expect is_last_page(rest)
+    }
+  })
+}
+
+fn is_last_page(page: Reply) -> Bool { json.parse(page.body).at("next").opt_text() is none }
+
 // ## A plain model of lessons and kits
 // The proofs can't see which rows a statement finds, so this compares those with a model. Each of
 // its cards is a row of one piece, and it finds a stage's needs by playing the lesson through.
@@ -1524,6 +1624,7 @@ test "a teacher can't tell a draft or a withdrawn lesson from a deleted one" {
     _ = tom.put("/kits/1", kit(0, 0))
     for limit in 1..=3 {
       worlds.also_get(["/lessons?limit={limit}", "/my-kits/{own}/lessons?card=1&limit={limit}"])
+      worlds.also_get(["/lessons?card=1&limit={limit}", "/lessons?card=3&limit={limit}"])
     }
   })
 }

@@ -12,8 +12,8 @@ import ./access { KitOwner, TeacherKits }
 import ./inputs { NewKit, Paging }
 import ./pieces { Counts, Piece }
 import ./plans
-import ./published
 import ./supply
+import ./usage
 
 pub fn add_routes(edit router: http.Router<Text>) {
   router.read("GET /my-kits", list_kits)
@@ -129,7 +129,7 @@ fn check_lessons(
 
   kit = show_kit(teacher, edit tx, id)
   lessons = if filter.card is some(card) {
-    published.using_card(card)
+    usage.lessons_using(card, access.published_lessons())
   } else {
     access.published_lessons()
   }

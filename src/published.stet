@@ -11,6 +11,7 @@ import ./balance { Element }
 import ./pieces { Counts, Piece }
 import ./plans
 import ./supply { Stage }
+import ./usage
 
 pub fn check_lesson(edit tx: Tx, id: Int) {
   claim if succeeds { check_all returned _ }
@@ -27,13 +28,7 @@ pub fn check_lessons_of_kit(edit tx: Tx, kit_id: Int) {
 pub fn check_lessons_of_card(edit tx: Tx, card_id: Int) {
   claim if succeeds { check_all returned _ }
 
-  check_all(edit tx, using_card(card_id))
-}
-
-pub fn using_card(card_id: Int) -> sql.Rows<Lessons> {
-  access.published_lessons().where(
-    "id in (select lesson_card.lesson_id from {access.lesson_cards()} where lesson_card.card_id = {card_id})"
-  )
+  check_all(edit tx, usage.lessons_using(card_id, access.published_lessons()))
 }
 
 data LessonWithKit is Row { id: Int, kit_pieces: json.AsText<Counts>, reactions: List<Stage> }
