@@ -86,6 +86,8 @@ Each of a lesson's `cards` is `{card, copies, stage, until}`. Its models are bui
 - **`reactions`** lists the stages, after the first, that have to build exactly the atoms that they take apart. That goes by element, so `sulfur_4` balances `sulfur_6`. A draft may be unbalanced, but no edit may unbalance a published lesson. So to change the cards on both sides of a reaction, withdraw it first.
 - **`stages`**, in a reply, gives each `stage` with what to `take_apart` and `build`, its `needs`, and what's `unbalanced`: the atoms that a reaction builds less those that it takes apart, as in `{"H": -2, "O": -1}`.
 
+Every reply that shows a card has its **`lesson_count`**, which is how many lessons name it in any of their entries. Each lesson counts once, and drafts count only for authors, who can delete a card when its count is 0.
+
 A list comes in pages of up to 100, so pass its `next` as `?after=`. A write that's sent again with the same `Idempotency-Key` header isn't done twice, apart from a request for a token. A refusal has an `error` in words, and usually a `code`. Its status is 400 for a malformed request, 422 for a molecule or a lesson that can't be made, such as `bad_stages`, 409 for a conflict such as `kit_too_small`, `unbalanced`, `wrong_revision` or `in_use`, and 429 for too many saves of one's own kits. An edit that would leave published lessons both short and unbalanced gets `kit_too_small`.
 
 ## What's checked

@@ -19,13 +19,13 @@ pub Role is Json
 pub Role is Row
 
 // An author or an admin. A teacher gets 403.
-pub check Author {}
+pub check Author { pub readonly user: http.SignedIn<Text> }
 
 pub Author is verbs.Caller<Text> {
   checks = ["author"]
   role = Int(Role.author)
-  fn admit(take _by: http.SignedIn<Text>, _given: (), edit _tx: verbs.NoDatabase) -> Author {
-    Author {}
+  fn admit(take by: http.SignedIn<Text>, _given: (), edit _tx: verbs.NoDatabase) -> Author {
+    Author { user: by }
   }
 }
 

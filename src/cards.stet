@@ -15,9 +15,10 @@ import ./molecule { Flaw, Molecule, Order }
 import ./molecule_rows
 import ./pieces { Counts }
 import ./published
+import ./usage
 
 pub fn add_routes(edit router: http.Router<Text>) {
-  router.read("GET /cards", list_cards)
+  router.query("GET /cards", list_cards)
   router.change("DELETE /cards/:id", delete_card)
 
   // These leave room for the largest drawing, even if it's indented or the machine is slow.
@@ -29,13 +30,23 @@ pub fn add_routes(edit router: http.Router<Text>) {
 }
 
 // A card's own row. Its `pieces` are counted from its atoms whenever those are saved.
-data Summary is Json, Row { id: Id<Cards>, name: Text, revision: Int, pieces: json.AsText<Counts> }
+data Summary is Row { id: Id<Cards>, name: Text, revision: Int, pieces: json.AsText<Counts> }
+
+// `lesson_count` is of the lessons that the caller may see, so it's never stored.
+data ListedCard is Json {
+  id: Id<Cards>,
+  name: Text,
+  revision: Int,
+  pieces: Counts,
+  lesson_count: Int,
+}
 
 data Card is Json {
   id: Id<Cards>,
   name: Text,
   revision: Int,
   pieces: Counts,
+  lesson_count: Int,
   molecule: Drawing,
   instructions: List<Text>,
 }
@@ -60,11 +71,23 @@ data NewCard is Json { name: Name, molecule: Recipe }
 // `revision` is the one that the author last saw, so that nobody undoes an edit unawares.
 data CardEdit is Json { revision: Int, name: Name?, molecule: Recipe? }
 
-fn list_cards(_: SignedIn<Text>, paging: Paging) -> Page<Summary> {
-  db.page<Summary>(access.cards(), "id", paging.page())
+fn list_cards(user: SignedIn<Text>, edit tx: Tx, paging: Paging) -> Page<ListedCard> {
+  page = tx.page<Summary>(access.cards(), "id", paging.page())
+  ids = page.items.map(card => card.id.value)
+  counts = usage.lesson_counts(edit tx, ids, access.visible_lessons(user))
+
+  items = page.items.map(card => ListedCard {
+    id: card.id,
+    name: card.name,
+    revision: card.revision,
+    pieces: card.pieces.value,
+    lesson_count: counts[card.id.value],
+  })
+
+  Page { items, next: page.next }
 }
 
-fn show_card(_: SignedIn<Text>, edit tx: Tx, id: Int) -> Card { load_card(edit tx, id) }
+fn show_card(user: SignedIn<Text>, edit tx: Tx, id: Int) -> Card { load_card(user, edit tx, id) }
 
 fn add_card(author: Author, edit tx: Tx, new: NewCard) -> Created<Card> {
   model = make(edit tx, new.molecule)
@@ -73,7 +96,7 @@ fn add_card(author: Author, edit tx: Tx, new: NewCard) -> Created<Card> {
     values ({new.name}, {json.AsText(model.pieces())}) returning id
     """))
   molecule_rows.insert(author, edit tx, id, model)
-  Created(load_card(edit tx, id))
+  Created(load_card(author.user, edit tx, id))
 }
 
 // A recipe may name the card itself, which joins or cuts it in place.
@@ -99,7 +122,7 @@ fn edit_card(author: Author, edit tx: Tx, id: Int, change: CardEdit) -> Card {
 
   tx.save(access.editable_cards(author), before, after)
   published.check_lessons_of_card(edit tx, id)
-  load_card(edit tx, id)
+  load_card(author.user, edit tx, id)
 }
 
 fn delete_card(author: Author, edit tx: Tx, id: Int) {
@@ -111,7 +134,7 @@ fn delete_card(author: Author, edit tx: Tx, id: Int) {
   tx.must_change("delete from {access.editable_cards(author)} where id = {id}")
 }
 
-fn load_card(edit tx: Tx, id: Int) -> Card {
+fn load_card(user: SignedIn<Text>, edit tx: Tx, id: Int) -> Card {
   summary = error.found(tx.find<Summary>(access.cards(), id))
   model = molecule_rows.load(edit tx, id)
   Card {
@@ -119,6 +142,7 @@ fn load_card(edit tx: Tx, id: Int) -> Card {
     name: summary.name,
     revision: summary.revision,
     pieces: summary.pieces.value,
+    lesson_count: usage.lesson_counts(edit tx, [id], access.visible_lessons(user))[id],
     molecule: drawing.of(model),
     instructions: drawing.instructions(model),
   }

@@ -78,11 +78,13 @@ claim never uses owned.Whole.for_staff except [access.accounts]
 claim never uses owned.Whole.find_by_token except [access.sign_in]
 claim never uses owned.Whole.due_when
 
-// These are the only readers of lessons' cards. The two that a teacher can reach each claim that
-// they read just those of a lesson that they have found among the ones that the caller may see.
+// These are the only readers of lessons' cards. Those in `usage` only match them with the lessons
+// that they're given. The two callers of `read_rows` that a teacher can reach each claim that they
+// read just those of a lesson that they have found among the ones that the caller may see.
 claim never uses access.lesson_cards except [
   plans.read_rows,
   usage.lessons_using,
+  usage.lesson_counts,
   cards.delete_card,
 ]
 

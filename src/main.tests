@@ -1161,15 +1161,62 @@ test "an id that names no card has no lessons, and one that isn't a whole number
   })
 }
 
+fn lesson_counts(page: Reply) -> List<Int> {
+  List.filled_by(page.int_at("items.size"), at => page.int_at("items.{at}.lesson_count"))
+}
+
+fn count_of(client: TestClient, card: Int) -> Int {
+  client.get("/cards/{card}").int_at("lesson_count")
+}
+
+test "a card counts each lesson once, however many entries, copies or stages have it" {
+  with_two_lessons((ann, tom) => {
+    for client in [ann, tom] {
+      page = client.get("/cards")
+      expect lesson_counts(page) == [2, 1, 1, 1, 1, 0] and count_of(client, methane_card) == 2
+      expect page.json_at("items.0")
+        == `{"id":1,"name":"A card","revision":1,"pieces":{"carbon":1,"hydrogen":4},"lesson_count":2}`
+    }
+  })
+}
+
+test "the counts follow a lesson's edit at once, and the cards keep their revisions" {
+  with_two_lessons((ann, _) => {
+    expect ann.put("/lessons/{alkanes_lesson}", methane_around(propane_card)).status() == 200
+    expect count_of(ann, ethane_card) == 0 and count_of(ann, propane_card) == 1
+    for card in [ethane_card, propane_card] {
+      expect ann.get("/cards/{card}").int_at("revision") == 1
+    }
+
+    expect ann.delete("/cards/{ethane_card}").status() == 204
+    expect is_refused(ann.delete("/cards/{propane_card}"), 409, "in_use")
+  })
+}
+
+test "a card that was only copied isn't used by the new card's lessons" {
+  with_two_lessons((ann, _) => {
+    added = post_card(ann, join(atom_of(methane_card, 1), atom_of(water_card, 1)), "Methanol")
+    expect added.int_at("lesson_count") == 0
+
+    methanol = added.int_at("id")
+    _ = add_published(student_kit, [(methanol, 1)])
+    expect [methanol, methane_card, water_card].map(card => count_of(ann, card)) == [1, 2, 1]
+
+    renamed = ann.patch("/cards/{methane_card}", `{"revision":1,"name":"Marsh gas"}`)
+    expect renamed.int_at("lesson_count") == 2
+  })
+}
+
 test "a draft is a use of its cards, but only to authors" {
   with_two_lessons((ann, tom) => {
     draft = ann.post("/lessons", staged([entry(propane_card, 1)])).int_at("id")
-    expect lessons_of(ann, propane_card) == [draft]
-    expect lessons_of(tom, propane_card).is_empty()
+    expect lessons_of(ann, propane_card) == [draft] and count_of(ann, propane_card) == 1
+    expect ann.patch("/cards/{propane_card}", `{"revision":1}`).int_at("lesson_count") == 1
+    expect lessons_of(tom, propane_card).is_empty() and count_of(tom, propane_card) == 0
     expect is_refused(ann.delete("/cards/{propane_card}"), 409, "in_use")
 
     expect ann.delete("/lessons/{draft}").status() == 204
-    expect lessons_of(ann, propane_card).is_empty()
+    expect lessons_of(ann, propane_card).is_empty() and count_of(ann, propane_card) == 0
     expect ann.delete("/cards/{propane_card}").status() == 204
   })
 }
@@ -1187,7 +1234,7 @@ test "the lists of where cards are used come in full pages" {
       first = client.get("/lessons?card={water_card}")
       rest = client.get("/lessons?card={water_card}&after={first.text_at("next")}")
       expect listed_ids(first) == with_water[..100] and listed_ids(rest) == with_water[100..]
-      expect is_last_page(rest)
+      expect is_last_page(rest) and count_of(client, water_card) == 151
     }
   })
 }
