@@ -67,6 +67,7 @@ Every route but `GET /healthz` takes a bearer token. An account is a `teacher`, 
 | `GET /pieces` | teacher | Lists the pieces and their sockets |
 | `GET /cards`, `/kits` or `/lessons`, each also with `/:id` | teacher | Lists them, or shows one. Only authors see draft lessons |
 | `GET /lessons?card=ID` | teacher | Keeps just the lessons that use that card |
+| `GET /cards?unused=true` | teacher | Keeps just the cards whose `lesson_count` is 0. `unused=false` lists them all |
 | `POST /cards` | author | Adds a card from `{name, molecule}` |
 | `PATCH /cards/:id` | author | Takes the card's current `revision`, with a new `name`, `molecule` or both |
 | `POST /kits`, `PUT /kits/:id` | author | Saves one of the maker's kits, as `{name, pieces}` |

@@ -71,10 +71,28 @@ data NewCard is Json { name: Name, molecule: Recipe }
 // `revision` is the one that the author last saw, so that nobody undoes an edit unawares.
 data CardEdit is Json { revision: Int, name: Name?, molecule: Recipe? }
 
-fn list_cards(user: SignedIn<Text>, edit tx: Tx, paging: Paging) -> Page<ListedCard> {
-  page = tx.page<Summary>(access.cards(), "id", paging.page())
-  ids = page.items.map(card => card.id.value)
-  counts = usage.lesson_counts(edit tx, ids, access.visible_lessons(user))
+// A Bool in a query would also take words such as "1" and "on".
+type Flag = yes | no
+
+Flag is http.Query {
+  yes as "true"
+  no as "false"
+}
+
+// `unused` keeps just the cards whose `lesson_count` is 0.
+data Filter { unused: Flag = :no }
+Filter is http.Query { null_is_none = false }
+
+fn list_cards(
+  user: SignedIn<Text>,
+  edit tx: Tx,
+  filter: Filter,
+  paging: Paging,
+) -> Page<ListedCard> {
+  lessons = access.visible_lessons(user)
+  cards = if filter.unused is :yes { usage.unused_cards(lessons) } else { access.cards() }
+  page = tx.page<Summary>(cards, "id", paging.page())
+  counts = usage.lesson_counts(edit tx, page.items.map(card => card.id.value), lessons)
 
   items = page.items.map(card => ListedCard {
     id: card.id,

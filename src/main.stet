@@ -84,6 +84,7 @@ claim never uses owned.Whole.due_when
 claim never uses access.lesson_cards except [
   plans.read_rows,
   usage.lessons_using,
+  usage.unused_cards,
   usage.lesson_counts,
   cards.delete_card,
 ]

@@ -1180,10 +1180,27 @@ test "a card counts each lesson once, however many entries, copies or stages hav
   })
 }
 
+fn unused_cards(client: TestClient) -> List<Int> { listed_ids(client.get("/cards?unused=true")) }
+
+test "unused=true keeps the cards that no lesson uses, false keeps all, and no other word will do" {
+  with_two_lessons((ann, tom) => {
+    for client in [ann, tom] {
+      expect unused_cards(client) == [propane_card]
+      all = client.get("/cards?unused=false")
+      expect all.int_at("items.size") == 6 and all.body == client.get("/cards").body
+      expect client.get("/cards?unused=true").json_at("items.0") == all.json_at("items.5")
+    }
+
+    words: List<Text> = ["maybe", "1", "0", "on", "off", "yes", "no", "TRUE", "False", ""]
+    expect words.filter(word => ann.get("/cards?unused={word}").status() != 400) == []
+  })
+}
+
 test "the counts follow a lesson's edit at once, and the cards keep their revisions" {
   with_two_lessons((ann, _) => {
     expect ann.put("/lessons/{alkanes_lesson}", methane_around(propane_card)).status() == 200
     expect count_of(ann, ethane_card) == 0 and count_of(ann, propane_card) == 1
+    expect unused_cards(ann) == [ethane_card]
     for card in [ethane_card, propane_card] {
       expect ann.get("/cards/{card}").int_at("revision") == 1
     }
@@ -1213,6 +1230,7 @@ test "a draft is a use of its cards, but only to authors" {
     expect lessons_of(ann, propane_card) == [draft] and count_of(ann, propane_card) == 1
     expect ann.patch("/cards/{propane_card}", `{"revision":1}`).int_at("lesson_count") == 1
     expect lessons_of(tom, propane_card).is_empty() and count_of(tom, propane_card) == 0
+    expect unused_cards(ann).is_empty() and unused_cards(tom) == [propane_card]
     expect is_refused(ann.delete("/cards/{propane_card}"), 409, "in_use")
 
     expect ann.delete("/lessons/{draft}").status() == 204
@@ -1235,6 +1253,14 @@ test "the lists of where cards are used come in full pages" {
       rest = client.get("/lessons?card={water_card}&after={first.text_at("next")}")
       expect listed_ids(first) == with_water[..100] and listed_ids(rest) == with_water[100..]
       expect is_last_page(rest) and count_of(client, water_card) == 151
+    }
+
+    drawn = List.filled_by(3, _ => add_card(ann, water))
+    for client in [ann, tom] {
+      first = client.get("/cards?unused=true&limit=2")
+      rest = client.get("/cards?unused=true&limit=2&after={first.text_at("next")}")
+      expect listed_ids(first) == [propane_card, drawn[0]] and listed_ids(rest) == drawn[1..]
+      expect is_last_page(rest)
     }
   })
 }
@@ -1672,6 +1698,7 @@ test "a teacher can't tell a draft or a withdrawn lesson from a deleted one" {
     for limit in 1..=3 {
       worlds.also_get(["/lessons?limit={limit}", "/my-kits/{own}/lessons?card=1&limit={limit}"])
       worlds.also_get(["/lessons?card=1&limit={limit}", "/lessons?card=3&limit={limit}"])
+      worlds.also_get(["/cards?unused=true&limit={limit}"])
     }
   })
 }
