@@ -577,6 +577,7 @@ test "the database adds those rules to the first release's cards and lessons" {
   test_db.run(main, first_release(), inserts: [old_rows], () => {
     expect admin().get("/lessons/1").json_at("needs") == `{"oxygen":2}`
     expect admin().get("/cards/1").json_at("molecule.steps") == "[[2],[1]]"
+    expect count_of(admin(), 1) == 1
     expect not commits(["update bond set bond_order = 3"])
   })
 }
@@ -1267,6 +1268,82 @@ test "the lists of where cards are used come in full pages" {
 
 fn is_last_page(page: Reply) -> Bool { json.parse(page.body).at("next").opt_text() is none }
 
+// Reads a list two at a time. Each page has to be full, unless it's the last.
+fn ids_on_all_pages(client: TestClient, path: Str) -> List<Int> {
+  var page = client.get("{path}&limit=2"), ids = listed_ids(page)
+  while not is_last_page(page) {
+    expect page.int_at("items.size") == 2
+    page = client.get("{path}&limit=2&after={page.text_at("next")}")
+    ids += listed_ids(page)
+  }
+
+  ids
+}
+
+// Adds, replaces, publishes, withdraws or deletes a lesson.
+fn change_a_lesson(author: TestClient, edit rng: random.Rng, cards: [Int]) -> Reply {
+  body = staged(List.filled_by(1 + rng.below(3), at => entry(cards[rng.below(cards.size)], at + 1)))
+  lessons = listed_ids(author.get("/lessons"))
+  id = rng.choice(lessons) else return author.post("/lessons", body)
+  match rng.below(8) {
+    0 | 1 => author.post("/lessons", body)
+    2 => author.put("/lessons/{id}", body)
+    3 | 4 | 5 => author.post("/lessons/{id}/publish", "")
+    6 => author.post("/lessons/{id}/withdraw", "")
+    else => author.delete("/lessons/{id}")
+  }
+}
+
+test "a count is the length of its list, and a card can be deleted exactly when it's 0" (
+  seed: Seed,
+) {
+  set_time_limit(120s)
+  with_two_lessons((ann, tom) => {
+    var rng = random.new(seed), cards = listed_ids(ann.get("/cards"))
+    for _ in 0..40 {
+      expect change_a_lesson(ann, edit rng, cards).status() < 300
+
+      at = rng.below(cards.size)
+      for client in [ann, tom] {
+        count = count_of(client, cards[at])
+        expect ids_on_all_pages(client, "/lessons?card={cards[at]}").size == count
+        expect ids_on_all_pages(client, "/cards?unused=true").has(cards[at]) == (count == 0)
+      }
+
+      if count_of(ann, cards[at]) == 0 {
+        expect ann.delete("/cards/{cards[at]}").status() == 204
+        cards[at] = add_card(ann, water)
+      } else {
+        expect is_refused(ann.delete("/cards/{cards[at]}"), 409, "in_use")
+      }
+    }
+  })
+}
+
+test "when a card is put in a lesson as it's deleted, one is refused, and no list is half changed" {
+  with_two_lessons((ann, _) => {
+    bo = add_account("bo", "author")
+    replies = simulate(only: [], () => tasks.map_index(3, i => match i {
+      0 => ann.put("/lessons/{alkanes_lesson}", methane_around(propane_card))
+      1 => bo.delete("/cards/{propane_card}")
+      else => admin().get("/cards?unused=true")
+    }))
+
+    if replies[0].status() == 200 {
+      expect is_refused(replies[1], 409, "in_use")
+      expect lesson_counts(bo.get("/cards")) == [2, 1, 1, 1, 0, 1]
+    } else {
+      expect is_refused(replies[0], 422, "no_such_card") and replies[1].status() == 204
+      expect lesson_counts(bo.get("/cards")) == [2, 1, 1, 1, 1]
+    }
+
+    // The list is the one from before the change that was saved, or the one from after it.
+    listed = listed_ids(replies[2])
+    expect listed == [propane_card] or listed == unused_cards(bo)
+    expect lesson_counts(replies[2]).all(count => count == 0)
+  })
+}
+
 // ## A plain model of lessons and kits
 // The proofs can't see which rows a statement finds, so this compares those with a model. Each of
 // its cards is a row of one piece, and it finds a stage's needs by playing the lesson through.
@@ -1375,6 +1452,23 @@ fn Catalog.expect_shown(self, id: Int) {
   expect of_each_stage(shown, "needs") == heaps.map(heap => json.encode(lacking([heap], [])))
   expect of_each_stage(shown, "unbalanced")
     == List.filled_by(heaps.size, at => json.encode(@unbalanced(of, at + 1)))
+}
+
+fn Catalog.lessons_using(self, card: Int, sees_drafts: Bool) -> List<Int> {
+  var ids = List<Int>()
+  for at, each in @lessons {
+    if not each.is_published and not sees_drafts { continue }
+    if each.cards.any(listed => listed.card == card) { ids.push(at + 1) }
+  }
+
+  ids
+}
+
+fn Catalog.expect_uses(self, client: TestClient, card: Int, sees_drafts: Bool) {
+  ids = List.filled_by(@cards.size, at => at + 1)
+  expect lessons_of(client, card) == @lessons_using(card, sees_drafts)
+  expect lesson_counts(client.get("/cards")) == ids.map(id => @lessons_using(id, sees_drafts).size)
+  expect unused_cards(client) == ids.filter(id => @lessons_using(id, sees_drafts).is_empty())
 }
 
 fn row_of(piece: Piece, size: Int) -> Text {
@@ -1500,6 +1594,8 @@ test "an edit is refused, and a kit can build a lesson, exactly when the model s
       card = 1 + rng.below(3)
       expect tom.get(own).json_at("items") == model.verdicts(box, none)
       expect tom.get("{own}?card={card}").json_at("items") == model.verdicts(box, card)
+      model.expect_uses(admin(), card, sees_drafts: true)
+      model.expect_uses(tom, card, sees_drafts: false)
     }
   })
 }
