@@ -100,6 +100,16 @@ def largest_lessons():
         last = call("POST", "/lessons", plan, 201)["id"]
         call("POST", f"/lessons/{last}/publish")
 
+    used = {card["id"] for card in cards}
+    listed = call("GET", "/cards", label="count the lessons of a page of cards that they all use")["items"]
+    assert len(listed) == PAGE
+    assert all(item["lesson_count"] == (PAGE + 1 if item["id"] in used else 0) for item in listed)
+    unused = call("GET", "/cards?unused=true", label="find the other cards")["items"]
+    assert unused == [item for item in listed if item["id"] not in used]
+    page = call("GET", f"/lessons?card={cards[0]['id']}", label="list a page of one card's lessons")
+    [item] = call("GET", f"/lessons?card={cards[0]['id']}&after={page['next']}")["items"]
+    assert len(page["items"]) == PAGE and item["id"] == last
+
     call("PUT", f"/kits/{kit}", stock, label="edit a kit that all of the lessons use")
     smaller = edit(cards[0], chain("carbon", 9), label="edit a card that they all use")
 
