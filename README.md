@@ -53,6 +53,10 @@ api /lessons/2/publish -X POST
 api /lessons/2 -X PUT --json '{"title": "Fizz", "kit": 1, "reactions": [2], "cards": [
   {"card": 3, "copies": 2}, {"card": 1, "copies": 2, "stage": 2}]}'
 
+# See which lessons a change to water would reach, and which cards no lesson uses.
+api "/lessons?card=1"
+api "/cards?unused=true"
+
 # Give a teacher an account and a token.
 api /accounts --json '{"name": "Tom", "role": "teacher"}'
 api /accounts/2/token -X POST
@@ -115,7 +119,7 @@ A proof can't see what a SQL statement does. So saving a lesson's stages, and fi
 
 **Proved, of privacy**
 - A request reaches teachers' kits only as the caller's own.
-- A teacher's request reaches lessons only as published ones, and a lesson's cards are read for a reply only once that lesson has been found among them.
+- A teacher's request reaches lessons only as published ones, and a lesson's cards are loaded for a reply only once that lesson has been found among them. Counts and filters match cards with those lessons in SQL, in src/usage.stet, so it's only tested that they leave drafts out.
 
 These say which of the functions in src/access.stet a request uses. They trust those functions' SQL conditions, and signing in. That no reply gives a secret away in some other way is only tested.
 
@@ -125,6 +129,7 @@ These say which of the functions in src/access.stet a request uses. They trust t
 
 **Only tested**
 - Which edits are refused for a kit's or a reaction's sake and what teachers are told, through the routes and the database, against a plain model. Also edits that race.
+- Each card's `lesson_count`, its lessons and the unused cards, for authors and for teachers, against that model too. Random edits check that a count is the length of its list over all pages, and that an author can delete a card exactly when it's 0.
 - That a lesson's reply shows the needs and surpluses that were counted, its `take_apart` and `build`, an entry's defaults, and the words of `bad_stages`.
 - That a valid drawing is accepted, the order of a result's new hydrogens, which refusal a join gets, and that the instructions take each piece and make each bond once. Joins and cuts are also compared with a slow model on random molecules.
 - That a join or a cut leaves the stored cards that it copies as they were.
