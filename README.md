@@ -100,28 +100,34 @@ A list comes in pages of up to 100, so pass its `next` as `?after=`. A write tha
 - In every molecule that the program draws, joins, cuts or reads from the database, no atom has more bonds than sockets, every bond joins two different atoms of that molecule, and two atoms have at most one bond.
 - The `steps` that a card shows place each of its pieces exactly once, and none is empty. Its `instructions` are written separately, and are only tested.
 - An accepted drawing's steps place each piece exactly once, and its molecule has the pieces, bonds and steps that were drawn.
-- A join keeps both molecules whole, but for the fewest hydrogens that make room on the chosen atoms, highest-numbered first. The only bond between the two parts joins those atoms, and has the order that was asked for. It's refused exactly when an atom doesn't exist or can't be given the room.
-- A cut keeps exactly the atoms that don't come away with `remove`. It's refused exactly when there's no such bond, or the bond is in a ring.
-- After either, the atoms that are kept have their pieces, their order, their bonds with each other and the order of their steps. Every other atom is a new hydrogen, placed in the same step as the atom that it's on, and no socket is open.
+- A join keeps both molecules whole, but for the fewest hydrogens that make room on the chosen atoms, highest-numbered first. The only bond between the two parts joins those atoms, and has the order that was asked for. Two molecules can be joined exactly when both atoms exist and can be given the room.
+- A cut keeps exactly the atoms that don't come away with `remove`. A bond can be cut exactly when it exists and isn't in a ring.
+- After a join or a cut, the atoms that remain keep their pieces and their bonds with each other, and are numbered and placed in the same order as before. Every other atom is a new hydrogen, placed in the same step as the atom that it's on, and no socket is open.
 - Joining or cutting connected molecules gives a connected one, and every molecule that's handed over to be saved is connected.
 
-These proofs stop at the molecule in memory, and cover the calls that don't panic. Passing a request's cards and atoms to a join or a cut, and saving and loading the rows, are only tested.
+These proofs stop at the molecule in memory, and cover the calls that don't panic. Passing a request's cards and atoms to a join or a cut, and saving and loading the rows, are only tested. So are a request's other refusals: a card that doesn't exist, a wrong revision, or a result of over 2,000 atoms once its hydrogens are added.
 
 **Proved, of lessons and kits**
 - A molecule's pieces are counted exactly.
-- A lesson's stages and reactions pass the check for `bad_stages` exactly when they keep the rules above, with no reaction listed twice.
-- A class that starts with exactly a lesson's needs never runs out of a piece as it takes apart and builds, and one with fewer of any piece does. Each stage's needs, and each reaction's surplus of every element, are counted exactly. A reaction with no surplus leaves as many atoms of each element standing as there were before it.
-- A teacher gets one verdict for each lesson on the page. Its `can_build`, `missing` and `short_stages` are exactly right for the kit that was read, and for every card, copy and stage that was read for that lesson.
-- Editing a card, a kit or a lesson, or publishing one, only succeeds if a check passes after its last write. That check passes only if every published lesson that it finds fits its kit in every stage, and each of its reactions balances. It says `kit_too_small` only of one that doesn't fit, with the true shortfall. It says `unbalanced` only once they all fit, and of a reaction that doesn't balance, with the true surplus.
+- The check for `bad_stages` passes exactly when a lesson's stages and reactions keep the rules above, with no reaction listed twice.
+- A class that starts with exactly a lesson's `needs` never runs out of a piece as it takes apart and builds, and one with fewer of any piece does. Each stage's needs are exact too.
+- What a reaction leaves `unbalanced` is counted exactly. If that's nothing, as many atoms of each element stand after it as before.
+- A teacher gets one answer for each lesson on the page, and its `can_build`, `missing` and `short_stages` are exactly right for their kit.
+- Editing a card, a kit or a lesson, or publishing one, only succeeds if a check passes after its last write. That check passes only if every published lesson that it finds fits its kit in every stage, and each of its reactions balances. It checks kits before reactions, and works out the true shortfall or surplus.
 - Only the handlers that src/main.stet lists can write the maker's cards, kits and lessons.
 
-A proof can't see what a SQL statement does. So saving a lesson's stages, and finding the affected lessons with their cards and reactions, are only tested, and so is that adding, deleting and withdrawing need no check. Postgres checks both rules itself, as below.
+These proofs take what's read from the database as right, since they can't see what a SQL statement does. So these jobs are only tested:
+- Saving a lesson's stages, and keeping a card's stored count of pieces up to date. Needs and reactions are worked out from that count.
+- Finding the lessons that an edit reaches or that a teacher asks about, with their kits, cards and reactions.
+- Accepting an edit that breaks no rule, and giving a refusal the right code and words.
+
+It's also only tested that adding, deleting and withdrawing need no check. But at each commit, Postgres itself checks the stored counts, and that published lessons fit and balance.
 
 **Proved, of privacy**
-- A request reaches teachers' kits only as the caller's own.
-- A teacher's request reaches lessons only as published ones, and a lesson's cards are loaded for a reply only once that lesson has been found among them. Counts and filters match cards with those lessons in SQL, in src/usage.stet, so it's only tested that they leave drafts out.
+- Among teachers' kits, a request can reach only the caller's own.
+- A teacher's request can reach only published lessons, and loads a lesson's cards only after finding that lesson among them.
 
-These say which of the functions in src/access.stet a request uses. They trust those functions' SQL conditions, and signing in. That no reply gives a secret away in some other way is only tested.
+These proofs say which of the functions in src/access.stet a request uses. The SQL in those functions, and signing in, are only tested. So is that `lesson_count`, `?card=` and `?unused=` leave out drafts for a teacher, and that no reply gives a secret away in some other way.
 
 **Checked at run time**
 - A drawing, and a card that's read from the database, are checked against the molecule's rules, including that it's connected. A card is read back before a change to it is committed.
