@@ -1,42 +1,8 @@
 #!/usr/bin/env python3
 """Sends the built server the largest cards and lessons that it allows, and prints how long each takes."""
-import json
-import os
-import subprocess
-import time
-import urllib.error
-import urllib.request
+from client import add_card, call, edit, one_of_each, server
 
-TOKEN = "the-admin-token-for-this-script"
 MAX_ATOMS, MAX_CARDS, MAX_COPIES, MAX_STAGES, PAGE = 2000, 100, 1000, 100, 100
-
-
-def call(method, path, body=None, status=200, label=None):
-    request = urllib.request.Request(
-        os.environ["URL"] + path,
-        method=method,
-        data=None if body is None else json.dumps(body, indent=2).encode(),
-        headers={"authorization": f"Bearer {TOKEN}", "content-type": "application/json"},
-    )
-    start = time.monotonic()
-    try:
-        reply = urllib.request.urlopen(request, timeout=60)
-    except urllib.error.HTTPError as refusal:
-        reply = refusal
-    text = reply.read()
-    assert reply.status == status, (method, path, reply.status, text[:300])
-    if label:
-        print(f"{time.monotonic() - start:6.2f} s  {label}")
-    return json.loads(text) if text else None
-
-
-def wait_until_up():
-    for _ in range(600):
-        try:
-            return urllib.request.urlopen(os.environ["URL"] + "/healthz", timeout=5)
-        except OSError:
-            time.sleep(0.1)
-    raise SystemExit("the server didn't start")
 
 
 def chain(piece, size, reach=1):
@@ -50,10 +16,6 @@ def chain(piece, size, reach=1):
     }
 
 
-def add_card(recipe, status=201, label=None):
-    return call("POST", "/cards", {"name": "A card", "molecule": recipe}, status, label)
-
-
 def join(first, first_atom, second, second_atom):
     return {
         "type": "join",
@@ -64,10 +26,6 @@ def join(first, first_atom, second, second_atom):
 
 def cut(card, keep, remove):
     return {"type": "cut", "card": card["id"], "revision": card["revision"], "keep": keep, "remove": remove}
-
-
-def edit(card, recipe, status=200, label=None):
-    return call("PATCH", f"/cards/{card['id']}", {"revision": card["revision"], "molecule": recipe}, status, label)
 
 
 def largest_cards():
@@ -127,14 +85,6 @@ def largest_lessons():
     assert item["lesson"] == last and item["missing"] == {"carbon": 1000}
 
 
-def one_of_each(pieces):
-    """A row of five sulfur_6, with each of the other pieces bonded to one of them."""
-    atoms = ["sulfur_6"] * 5 + [piece for piece in pieces if piece != "sulfur_6"]
-    bonds = [{"from": a, "to": a + 1} for a in range(1, 5)]
-    bonds += [{"from": 1 + a % 5, "to": a} for a in range(6, len(atoms) + 1)]
-    return {"type": "draw", "atoms": atoms, "bonds": bonds, "steps": [list(range(1, len(atoms) + 1))]}
-
-
 def largest_stages():
     pieces = [listing["piece"] for listing in call("GET", "/pieces")]
     recipe = one_of_each(pieces)
@@ -174,13 +124,7 @@ def largest_stages():
     assert [item["short_stages"] for item in page["items"]] == [stages[1:]] * PAGE
 
 
-with open("server.log", "w") as log:
-    server = subprocess.Popen([os.environ["PROGRAM"]], env={**os.environ, "ADMIN_TOKEN": TOKEN}, stderr=log)
-    try:
-        wait_until_up()
-        largest_cards()
-        largest_lessons()
-        largest_stages()
-    finally:
-        server.terminate()
-        server.wait()
+with server():
+    largest_cards()
+    largest_lessons()
+    largest_stages()

@@ -1,0 +1,66 @@
+"""Starts the built server and calls it, for the scripts in this folder."""
+import contextlib
+import json
+import os
+import subprocess
+import time
+import urllib.error
+import urllib.request
+
+TOKEN = "the-admin-token-for-this-script"
+
+
+def call(method, path, body=None, status=200, label=None):
+    request = urllib.request.Request(
+        os.environ["URL"] + path,
+        method=method,
+        data=None if body is None else json.dumps(body, indent=2).encode(),
+        headers={"authorization": f"Bearer {TOKEN}", "content-type": "application/json"},
+    )
+    start = time.monotonic()
+    try:
+        reply = urllib.request.urlopen(request, timeout=60)
+    except urllib.error.HTTPError as refusal:
+        reply = refusal
+    text = reply.read()
+    assert reply.status == status, (method, path, reply.status, text[:300])
+    if label:
+        print(f"{time.monotonic() - start:6.2f} s  {label}")
+    return json.loads(text) if text else None
+
+
+def wait_until_up():
+    for _ in range(600):
+        try:
+            return urllib.request.urlopen(os.environ["URL"] + "/healthz", timeout=5)
+        except OSError:
+            time.sleep(0.1)
+    raise SystemExit("the server didn't start")
+
+
+@contextlib.contextmanager
+def server():
+    with open("server.log", "w") as log:
+        process = subprocess.Popen([os.environ["PROGRAM"]], env={**os.environ, "ADMIN_TOKEN": TOKEN}, stderr=log)
+        try:
+            wait_until_up()
+            yield
+        finally:
+            process.terminate()
+            process.wait()
+
+
+def add_card(recipe, status=201, label=None):
+    return call("POST", "/cards", {"name": "A card", "molecule": recipe}, status, label)
+
+
+def edit(card, recipe, status=200, label=None):
+    return call("PATCH", f"/cards/{card['id']}", {"revision": card["revision"], "molecule": recipe}, status, label)
+
+
+def one_of_each(pieces):
+    """A row of five sulfur_6, with each of the other pieces bonded to one of them."""
+    atoms = ["sulfur_6"] * 5 + [piece for piece in pieces if piece != "sulfur_6"]
+    bonds = [{"from": a, "to": a + 1} for a in range(1, 5)]
+    bonds += [{"from": 1 + a % 5, "to": a} for a in range(6, len(atoms) + 1)]
+    return {"type": "draw", "atoms": atoms, "bonds": bonds, "steps": [list(range(1, len(atoms) + 1))]}
