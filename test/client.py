@@ -6,16 +6,17 @@ import subprocess
 import time
 import urllib.error
 import urllib.request
+import uuid
 
 TOKEN = "the-admin-token-for-this-script"
 
 
-def call(method, path, body=None, status=200, label=None):
+def call(method, path, body=None, status=200, label=None, token=TOKEN):
     request = urllib.request.Request(
         os.environ["URL"] + path,
         method=method,
         data=None if body is None else json.dumps(body, indent=2).encode(),
-        headers={"authorization": f"Bearer {TOKEN}", "content-type": "application/json"},
+        headers={"authorization": f"Bearer {token}", "content-type": "application/json"},
     )
     start = time.monotonic()
     try:
@@ -40,8 +41,12 @@ def wait_until_up():
 
 @contextlib.contextmanager
 def server():
-    with open("server.log", "w") as log:
-        process = subprocess.Popen([os.environ["PROGRAM"]], env={**os.environ, "ADMIN_TOKEN": TOKEN}, stderr=log)
+    """Runs the server on a schema of its own, which to it is a new database."""
+    schema, url = f"run_{uuid.uuid4().hex}", os.environ["DATABASE_URL"]
+    subprocess.run(["psql", "-Xq", "-c", f"create schema {schema}", url], check=True)
+    settings = {"ADMIN_TOKEN": TOKEN, "DATABASE_URL": f"{url}{'&' if '?' in url else '?'}schema={schema}"}
+    with open("server.log", "a") as log:
+        process = subprocess.Popen([os.environ["PROGRAM"]], env={**os.environ, **settings}, stderr=log)
         try:
             wait_until_up()
             yield
