@@ -7,6 +7,7 @@ import tasks
 import server/access_test { Customer }
 import server/db { Schema }
 import server/request_search
+import server/row
 import server/scenarios { Reply, TestClient, anonymous, as_user, kill, set_peer, start, wait }
 import server/test_db
 import server/two_worlds
@@ -1092,6 +1093,72 @@ test "two authors at once can't unbalance a reaction with changes that are each 
     expect replies.any(reply => is_refused(reply, 409, "unbalanced"))
     shown = ann.get("/lessons/1")
     expect shown.json_at("is_published") == "false" or shown.json_at("stages.1.unbalanced") == `{}`
+  })
+}
+
+// ## What the database's checks cost
+// A statement takes none of a scene's time, so this counts the rows that Postgres reads instead.
+
+// Makes a change, and returns how many rows and index entries its commit reads.
+fn commit_reads(change: [sql.Statement]) -> Int {
+  so_far: sql.Statement<Int> = """
+    select sum(pg_stat_get_xact_tuples_returned(oid))::bigint from pg_class
+    where relnamespace = current_schema()::regnamespace
+    """
+  with db.Pool = db.new_pool(), db.Db = test_db.of_scene() {
+    db.transaction(tx => {
+      for each in change { tx.execute(each) }
+      before = row.required(tx.one<Int>(so_far))
+      tx.execute("set constraints all immediate")
+      row.required(tx.one<Int>(so_far)) - before
+    })
+  }
+}
+
+test "a commit's checks read each entry a few times, however often lessons repeat a card" (
+  seed: Seed,
+) {
+  set_time_limit(120s)
+  with_server(() => {
+    var rng = random.new(seed)
+    stock = add_kit(kit_of(box_with(() => 1_000)))
+
+    // Postgres plans its checks by what else is stored, and by what it had when it last looked.
+    (others, looks_at) = ([0, 30, 300][rng.below(3)], rng.below(3))
+    for _ in 0..others {
+      _ = add_published(stock, [(add_card(admin(), carbon_row(1)), 1)])
+    }
+
+    if looks_at == 1 { expect commits(["analyze"]) }
+
+    // Each stage builds one of these cards, which all balance each other.
+    cards =
+      List.filled_by([1, 2, 10, 100][rng.below(4)], _ => add_card(admin(), row_of(:sulfur_4, 1)))
+    (stages, lessons) = (50 + rng.below(51), 2 + rng.below(5))
+    entries = List.filled_by(stages, at => entry(cards[at % cards.size], at + 1))
+    reactions = List.filled_by(rng.below(2) * (stages - 1), at => at + 2)
+    for _ in 0..lessons {
+      body = with_reactions(staged(entries, stock), json.encode(reactions))
+      expect publish(post_lesson(body).int_at("id")).status() == 200
+    }
+
+    if looks_at == 2 { expect commits(["analyze"]) }
+
+    // These change each table that the rules on published lessons read.
+    (card, last, allowed) = (cards[0], others + lessons, 20 * (others + lessons * stages))
+    expect commit_reads([
+      "update atom set piece = 'sulfur_6' where card_id = {card}",
+      "update card set pieces = jsonb_build_object('sulfur_6', 1) where id = {card}",
+    ]) <= allowed
+    expect commit_reads(["update kit set pieces = pieces || jsonb_build_object('iodine', 1)"])
+      <= allowed
+    expect commit_reads(["update lesson set reactions = array[2] where id = {last}"]) <= allowed
+
+    save: sql.Statement = """
+      with saved as (delete from lesson_card where lesson_id = {last} returning *)
+      insert into lesson_card select lesson_id, position, card_id, 2, stage, until from saved
+      """
+    expect commit_reads(["update lesson set title = 'Saved' where id = {last}", save]) <= allowed
   })
 }
 
