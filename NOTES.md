@@ -17,6 +17,7 @@ None. The owner has settled the earlier ones, and their answers are among the ru
 11. Every reaction in a published lesson balances, whatever is edited, even by two authors at once.
 12. The `lesson_count` that someone is shown for a card is the number of lessons that `GET /lessons?card=` lists for them, over all pages.
 13. An author can delete a card exactly when they're shown a `lesson_count` of 0.
+14. A valid edit to a card is saved, and is about as quick whether its lessons list it many times or list it once among as many other cards.
 
 ## Other rules
 - A card is one connected molecule, with at most one bond between two atoms. A double or triple bond takes that many sockets at each end.

@@ -144,3 +144,4 @@ These proofs say which of the functions in src/access.stet a request uses. The S
 - That a teacher's saves can only add so many rows in an hour.
 - That Postgres gives each piece the same sockets as the program, that a piece's name gives its element as Postgres assumes, and that earlier releases' data is migrated.
 - The largest cards and lessons, which test/largest.py sends to the built server.
+- That an edit to a card is quick however often its lessons list it. test/repeats.py, which needs psql, times that on the built server, and a test counts the rows that Postgres's checks read over random lessons. An edit still takes longer the more published lessons it reaches.

@@ -247,5 +247,95 @@ pub Migrations is db.Schema {
           having sum(move.copies * need.value::bigint) <> 0)
         """,
     ),
+
+    // Each card that a lesson uses, once, however many of its entries list it. It's only for the
+    // rules below, and the foreign key means that they can't miss an entry. Triggers keep it, so
+    // that an earlier build can still save lessons. Rows that have lost their entries count for
+    // nothing, and go when a change to the lesson's own row is committed.
+    db.step(
+      "create_card_use",
+      """
+        create table card_use (
+          lesson_id bigint not null,
+          card_id bigint not null,
+          primary key (lesson_id, card_id));
+        create index card_use_by_card on card_use (card_id, lesson_id);
+        create function add_card_use() returns trigger
+          language plpgsql set search_path from current as $$ begin
+            insert into card_use values (new.lesson_id, new.card_id) on conflict do nothing;
+            return new;
+          end $$;
+        create trigger add_card_use before insert or update on lesson_card
+          for each row execute function add_card_use();
+        create function remove_old_uses() returns trigger
+          language plpgsql set search_path from current as $$ begin
+            delete from card_use where lesson_id = old.id
+              and card_id not in (select card_id from lesson_card where lesson_id = old.id);
+            return null;
+          end $$;
+        create constraint trigger remove_old_uses after update or delete on lesson
+          initially deferred for each row execute function remove_old_uses();
+        insert into card_use select distinct lesson_id, card_id from lesson_card;
+        alter table lesson_card add foreign key (lesson_id, card_id) references card_use
+        """,
+    ).ignorable(),
+
+    // These two are the rules on a lesson's kit and its reactions. When a card changes, a rule is
+    // checked once for each row that ties the card to a lesson, so that row is a card_use, and
+    // never an entry. `used` has to be a subquery, or saving a lesson would check it once for each
+    // card.
+    db_rules.always(
+      "published_lesson_has_pieces",
+      "lesson",
+      """
+        not is_published or not exists (
+          select 1
+          from (
+            select spans.piece,
+              sum(sum(move.count)) over (partition by spans.piece order by move.stage) as in_use
+            from (
+              select need.key as piece, lesson_card.stage, lesson_card.until,
+                sum(lesson_card.copies * need.value::bigint) as count
+              from (
+                select card.id, card.pieces from card_use join card on card.id = card_use.card_id
+                where card_use.lesson_id = lesson.id
+              ) used
+                join lesson_card on lesson_card.card_id = used.id
+                cross join jsonb_each_text(used.pieces) need
+              where lesson_card.lesson_id = lesson.id
+              group by need.key, lesson_card.stage, lesson_card.until
+            ) spans
+              cross join lateral (
+                values (spans.stage, spans.count), (spans.until + 1, -spans.count)
+              ) move (stage, count)
+            group by spans.piece, move.stage
+          ) totals
+            join kit on kit.id = lesson.kit_id
+          where totals.in_use > coalesce((kit.pieces ->> totals.piece)::bigint, 0))
+        """,
+    ).ignorable(),
+    db_rules.always(
+      "published_lesson_balances",
+      "lesson",
+      """
+        not is_published or cardinality(reactions) = 0 or not exists (
+          select 1
+          from (
+            select card.id, card.pieces from card_use join card on card.id = card_use.card_id
+            where card_use.lesson_id = lesson.id
+          ) used
+            join lesson_card on lesson_card.card_id = used.id
+            cross join jsonb_each_text(used.pieces) need
+            cross join lateral (
+              values (lesson_card.stage, lesson_card.copies),
+                (lesson_card.until + 1, -lesson_card.copies)
+            ) move (stage, copies)
+          where lesson_card.lesson_id = lesson.id and move.stage = any(lesson.reactions)
+          group by move.stage, split_part(need.key, '_', 1)
+          having sum(move.copies * need.value::bigint) <> 0)
+        """,
+    ).ignorable(),
+    db_rules.drop("published_stages_fit_kit").ignorable(),
+    db_rules.drop("published_reactions_balance").ignorable(),
   ]
 }

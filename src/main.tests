@@ -1096,6 +1096,51 @@ test "two authors at once can't unbalance a reaction with changes that are each 
   })
 }
 
+// ## The database's list of each lesson's cards
+// Its rules find a changed card's lessons in card_use, so they would miss any that isn't there.
+
+fn uses_match_entries() -> Bool {
+  test_db.rows("select lesson_id, card_id from card_use order by 1, 2")
+    == test_db.rows("select distinct lesson_id, card_id from lesson_card order by 1, 2")
+}
+
+// Changes a card of one atom, around the routes.
+fn commits_piece(card: Int, piece: Str) -> Bool {
+  commits([
+    "update atom set piece = {piece} where card_id = {card}",
+    "update card set pieces = jsonb_build_object({piece}::text, 1) where id = {card}",
+  ])
+}
+
+test "the database holds a card to every entry that lists it, in lessons from before card_use too" {
+  // Stage 1 has card 1 twice, and stage 2 is a reaction that builds card 2 twice.
+  old_rows: Sql = """
+    with card as (insert into card
+        select id, 'Sulfur', 1, jsonb_build_object('sulfur', 1) from generate_series(1, 3) id),
+      atom as (insert into atom select id, 1, 'sulfur', 1 from generate_series(1, 3) id),
+      kit as (insert into kit values
+        (1, 'A kit', jsonb_build_object('sulfur', 2, 'sulfur_4', 1, 'sulfur_6', 2, 'carbon', 2))),
+      lesson as (insert into lesson values (1, 'Sulfur', 1, true, array[2]))
+    insert into lesson_card
+    values (1, 0, 1, 1, 1, 1), (1, 1, 1, 1, 1, 1), (1, 2, 2, 1, 2, 2), (1, 3, 2, 1, 2, 2)
+    """
+  test_db.run(main, database.Migrations.steps[..20], inserts: [old_rows], () => {
+    expect uses_match_entries() and not commits(["delete from card_use where card_id = 1"])
+
+    // Another program, or an earlier build, knows nothing of card_use.
+    card = each(1, 3)
+    if card == 3 {
+      expect commits(["update lesson_card set card_id = 3 where card_id = 1"])
+    }
+
+    expect not commits_piece(card, "sulfur_4") and not commits_piece(card, "carbon")
+    expect commits_piece(card, "sulfur_6")
+
+    // The lesson no longer has the other card.
+    expect commits_piece(4 - card, "iodine")
+  })
+}
+
 // ## What the database's checks cost
 // A statement takes none of a scene's time, so this counts the rows that Postgres reads instead.
 
@@ -1369,6 +1414,7 @@ test "a count is the length of its list, and a card can be deleted exactly when 
     var rng = random.new(seed), cards = listed_ids(ann.get("/cards"))
     for _ in 0..40 {
       expect change_a_lesson(ann, edit rng, cards).status() < 300
+      expect uses_match_entries()
 
       at = rng.below(cards.size)
       for client in [ann, tom] {

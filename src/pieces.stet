@@ -3,7 +3,7 @@ import json { Json }
 
 // Cards and kits are stored under these names. So don't rename or remove one, or take sockets from
 // it. A new one also has to be added to the database's rule `bonds_fit_sockets`, and its name
-// has to be its element's, up to any underscore, for `published_reactions_balance`.
+// has to be its element's, up to any underscore, for `published_lesson_balances`.
 pub table Piece | element: Str | sockets: Int {
   hydrogen      | "H"          | 1
   boron         | "B"          | 3
