@@ -968,7 +968,7 @@ test "a draft shows what each reaction has too much or too little of" {
     // A reaction that takes nothing apart makes its atoms from nothing.
     from_nothing = with_reactions(staged([entry(o2, 1, until: 2), entry(o2, 2)]), "[2]")
     expect of_each_stage(post_lesson(from_nothing), "unbalanced") == [`{}`, `{"O":2}`]
-    expect admin().put("/lessons/1", alkanes()).json_at("reactions") == "[]"
+    expect admin().put("/lessons/1", alkanes()).json_at("reactions") == "[2,3]"
   })
 }
 
@@ -1093,6 +1093,74 @@ test "two authors at once can't unbalance a reaction with changes that are each 
     expect replies.any(reply => is_refused(reply, 409, "unbalanced"))
     shown = ann.get("/lessons/1")
     expect shown.json_at("is_published") == "false" or shown.json_at("stages.1.unbalanced") == `{}`
+  })
+}
+
+// ## Saving a lesson without its reactions
+
+// These are the ids that `with_burning_hydrogen` gives its cards.
+const hydrogen_gas = 1
+const oxygen_gas = 2
+const steam = 3
+
+fn reactants() -> List<Text> { [entry(hydrogen_gas, 1, copies: 2), entry(oxygen_gas, 1)] }
+
+// This leaves out `reactions`.
+fn burning_hydrogen(waters: Int = 2) -> Text {
+  staged(reactants() + [entry(steam, 2, copies: waters)])
+}
+
+// The scene starts with that as lesson 1, which is published, and has a reaction in stage 2.
+fn with_burning_hydrogen(scene: fn()) {
+  with_server(() => {
+    for recipe in [row_of(:hydrogen, 2), oxide("oxygen", 1), copy water] {
+      _ = add_card(admin(), recipe)
+    }
+
+    _ = add_kit(`{"name":"A kit","pieces":{"hydrogen":9,"oxygen":9,"sulfur":9}}`)
+    _ = post_lesson(with_reactions(burning_hydrogen(), "[2]"))
+    expect publish(1).status() == 200
+    scene()
+  })
+}
+
+fn redraw_steam_as_h2s() -> Reply { edit_card(admin(), steam, water.replace("oxygen", "sulfur")) }
+
+test "a save that leaves out reactions keeps them, and they still hold its cards" {
+  with_burning_hydrogen(() => {
+    saved = admin().put("/lessons/1", burning_hydrogen().replace("A lesson", "Squeaky pop"))
+    expect saved.status() == 200 and saved.text_at("title") == "Squeaky pop"
+    expect saved.json_at("reactions") == "[2]" and saved.json_at("is_published") == "true"
+    expect is_refused(redraw_steam_as_h2s(), 409, "unbalanced")
+  })
+}
+
+test "the reactions that a save keeps are checked as if it had sent them" {
+  with_burning_hydrogen(() => {
+    before = saved_rows()
+    expect is_refused(admin().put("/lessons/1", burning_hydrogen(waters: 1)), 409, "unbalanced")
+    expect is_refused(admin().put("/lessons/1", staged(reactants())), 422, "bad_stages")
+    expect saved_rows() == before
+
+    // Stages come before the kit, as always.
+    expect is_refused(admin().put("/lessons/1", staged(reactants(), kit_id: 9)), 422, "bad_stages")
+
+    expect admin().post("/lessons/1/withdraw", "").status() == 200
+    expect is_refused(admin().put("/lessons/1", staged(reactants())), 422, "bad_stages")
+    draft = admin().put("/lessons/1", burning_hydrogen(waters: 1))
+    expect draft.status() == 200 and draft.json_at("reactions") == "[2]"
+    expect draft.json_at("stages.1.unbalanced") == `{"H":-2,"O":-1}`
+  })
+}
+
+test "an empty list clears a lesson's reactions, a null is refused, and a new lesson has none" {
+  with_burning_hydrogen(() => {
+    expect post_lesson(burning_hydrogen()).json_at("reactions") == "[]"
+    expect admin().put("/lessons/1", with_reactions(burning_hydrogen(), "null")).status() == 400
+
+    cleared = admin().put("/lessons/1", with_reactions(burning_hydrogen(), "[]"))
+    expect cleared.status() == 200 and cleared.json_at("reactions") == "[]"
+    expect cleared.json_at("is_published") == "true" and redraw_steam_as_h2s().status() == 200
   })
 }
 
