@@ -1164,6 +1164,23 @@ test "an empty list clears a lesson's reactions, a null is refused, and a new le
   })
 }
 
+test "a save that leaves out reactions never undoes those that another author sends at once" {
+  with_burning_hydrogen(() => {
+    (ann, bo) = (add_account("ann", "author"), add_account("bo", "author"))
+    (before, sent) = each(("[2]", "[]"), ("[]", "[2]"))
+    expect ann.put("/lessons/1", with_reactions(burning_hydrogen(), before)).status() == 200
+
+    replies = simulate(only: [], () => tasks.map_index(2, i => if i == 0 {
+      ann.put("/lessons/1", burning_hydrogen())
+    } else {
+      bo.put("/lessons/1", with_reactions(burning_hydrogen(), sent))
+    }))
+
+    expect replies.all(reply => reply.status() == 200)
+    expect ann.get("/lessons/1").json_at("reactions") == sent
+  })
+}
+
 // ## The database's list of each lesson's cards
 // Its rules find a changed card's lessons in card_use, so they would miss any that isn't there.
 
@@ -1589,15 +1606,17 @@ fn Catalog.unbalanced(self, of: ModelLesson, stage: Int) -> Map<Text, Int> {
   extra
 }
 
-// The code that a change which led to this catalog should be refused with.
-fn Catalog.refusal(self) -> Text? {
+// The status and code that a change which led to this catalog should be refused with.
+fn Catalog.refusal(self) -> (Int, Text)? {
   shown = @lessons.filter(each => each.is_published)
-  if shown.any(each => not lacking(@play(each), @kits[each.kit - 1]).is_empty()) {
-    "kit_too_small"
+  if @lessons.any(each => each.reactions.any(stage => stage > @play(each).size)) {
+    (422, "bad_stages")
+  } else if shown.any(each => not lacking(@play(each), @kits[each.kit - 1]).is_empty()) {
+    (409, "kit_too_small")
   } else if shown.any(
     each => each.reactions.any(stage => not @unbalanced(each, stage).is_empty())
   ) {
-    "unbalanced"
+    (409, "unbalanced")
   } else {
     none
   }
@@ -1707,9 +1726,14 @@ fn Catalog.random_lesson(self, edit rng: random.Rng) -> ModelLesson {
   ModelLesson { kit: 1 + rng.below(3), cards, reactions }
 }
 
+// This leaves out `reactions`.
+fn ModelLesson.body(self) -> Text {
+  staged(@cards.map(each => entry(each.card, each.stage, each.until, each.copies)), @kit)
+}
+
 // Sends the server one change, and makes it in the model whether or not that's allowed.
 fn Catalog.change_at_random(edit self, edit rng: random.Rng, id: Int) -> Reply {
-  match rng.below(7) {
+  match rng.below(8) {
     0 => {
       card = ModelCard { piece: model_pieces[rng.below(3)], size: 1 + rng.below(4) }
       @cards[id - 1] = card
@@ -1727,13 +1751,14 @@ fn Catalog.change_at_random(edit self, edit rng: random.Rng, id: Int) -> Reply {
       }
 
       @lessons[id - 1] = changed
-      entries = changed.cards.map(each => entry(each.card, each.stage, each.until, each.copies))
-      admin().put(
-        "/lessons/{id}",
-        with_reactions(staged(entries, changed.kit), json.encode(changed.reactions)),
-      )
+      admin().put("/lessons/{id}", with_reactions(changed.body(), json.encode(changed.reactions)))
     }
     4 => {
+      // This save has new cards or the same ones, and says nothing of reactions.
+      if rng.below(3) > 0 { @lessons[id - 1].cards = @random_lesson(edit rng).cards }
+      admin().put("/lessons/{id}", @lessons[id - 1].body())
+    }
+    5 => {
       @lessons[id - 1].is_published = false
       admin().post("/lessons/{id}/withdraw", "")
     }
@@ -1764,14 +1789,20 @@ test "an edit is refused, and a kit can build a lesson, exactly when the model s
       var changed = copy model
       id = 1 + rng.below(3)
       reply = changed.change_at_random(edit rng, id)
-      if changed.refusal() is some(code) {
-        expect is_refused(reply, 409, code)
+      if changed.refusal() is some((status, code)) {
+        expect is_refused(reply, status, code)
       } else {
         expect reply.status() == 200
         model = changed
       }
 
       model.expect_shown(id)
+
+      // Whatever was sent or refused, each lesson has the last reactions that were saved for it.
+      for at, each in model.lessons {
+        expect admin().get("/lessons/{at + 1}").json_at("reactions") == json.encode(each.reactions)
+      }
+
       card = 1 + rng.below(3)
       expect tom.get(own).json_at("items") == model.verdicts(box, none)
       expect tom.get("{own}?card={card}").json_at("items") == model.verdicts(box, card)
