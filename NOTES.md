@@ -18,6 +18,7 @@ None. The owner has settled the earlier ones, and their answers are among the ru
 12. The `lesson_count` that someone is shown for a card is the number of lessons that `GET /lessons?card=` lists for them, over all pages.
 13. An author can delete a card exactly when they're shown a `lesson_count` of 0.
 14. A valid edit to a card is saved, and is about as quick whether its lessons list it many times or list it once among as many other cards.
+15. A saved lesson's reactions change only when a save sends `reactions`.
 
 ## Other rules
 - A card is one connected molecule, with at most one bond between two atoms. A double or triple bond takes that many sockets at each end.
@@ -32,7 +33,7 @@ None. The owner has settled the earlier ones, and their answers are among the ru
 - Any author may edit any card, kit or lesson, and the later save of a kit or a lesson wins. Teachers see every card as soon as it's saved.
 - "An edit" includes one to a kit or to a published lesson, and publishing. A draft may need more than its kit has, and a teacher's own kit never holds up an edit.
 - One piece never stands in for another in a kit, even of the same element. A card that a lesson lists twice is built twice.
-- Saving a lesson replaces all of it, so a `stage`, `until` or `reactions` that's left out goes back to its default. A null for one of them gets 400.
+- Saving a lesson replaces all of its entries, so a `stage` or `until` that's left out goes back to its default. A null for one of them, or for `reactions`, gets 400.
 - A lesson's stages are checked before its kit and cards are looked up, so `bad_stages` comes before `no_such_kit` and `no_such_card`.
 - An `unbalanced` refusal names the lowest-numbered lesson that wouldn't balance, its first such stage, and one element.
 - Lessons are numbered in sequence, so a gap shows a teacher that one is a draft or was deleted. It doesn't show which, or anything about it.

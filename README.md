@@ -88,7 +88,7 @@ A `molecule` has one of three types. Atoms are numbered from 1, and a bond's `or
 
 Each of a lesson's `cards` is `{card, copies, stage, until}`. Its models are built in `stage`, and stand through `until`. `copies` and `stage` default to 1, and `until` to the entry's `stage`. A stage begins by taking apart the models whose `until` was the stage before, and then builds its own. Stages are numbered from 1 to at most 100, each has to build something, and an `until` lies between its entry's stage and the last.
 - **`needs`** are, for each piece, the most that any stage needs for all of the models that stand in it.
-- **`reactions`** lists the stages, after the first, that have to build exactly the atoms that they take apart. That goes by element, so `sulfur_4` balances `sulfur_6`. A draft may be unbalanced, but no edit may unbalance a published lesson. So to change the cards on both sides of a reaction, withdraw it first.
+- **`reactions`** lists the stages, after the first, that have to build exactly the atoms that they take apart. That goes by element, so `sulfur_4` balances `sulfur_6`. A draft may be unbalanced, but no edit may unbalance a published lesson. So to change the cards on both sides of a reaction, withdraw it first. A new lesson has none by default. A save that leaves out `reactions` keeps the lesson's own, and they're checked as if they had been sent. A list replaces them, and `[]` clears them.
 - **`stages`**, in a reply, gives each `stage` with what to `take_apart` and `build`, its `needs`, and what's `unbalanced`: the atoms that a reaction builds less those that it takes apart, as in `{"H": -2, "O": -1}`.
 
 Every reply that shows a card has its **`lesson_count`**, which is how many lessons name it in any of their entries. Each lesson counts once, and drafts count only for authors, who can delete a card when its count is 0.
@@ -135,6 +135,7 @@ These proofs say which of the functions in src/access.stet a request uses. The S
 
 **Only tested**
 - Which edits are refused for a kit's or a reaction's sake and what teachers are told, through the routes and the database, against a plain model. Also edits that race.
+- That a lesson's reactions change only when a save sends them, against that model and in a race.
 - Each card's `lesson_count`, its lessons and the unused cards, for authors and for teachers, against that model too. Random edits check that a count is the length of its list over all pages, and that an author can delete a card exactly when it's 0.
 - That a lesson's reply shows the needs and surpluses that were counted, its `take_apart` and `build`, an entry's defaults, and the words of `bad_stages`.
 - That a valid drawing is accepted, the order of a result's new hydrogens, which refusal a join gets, and that the instructions take each piece and make each bond once. Joins and cuts are also compared with a slow model on random molecules.

@@ -56,7 +56,8 @@ data StageDetail {
 data Models { card: Int, copies: Int }
 
 type Entries = List<NewEntry> where 1 <= it.size <= 100, "must list 1 to 100 cards"
-data NewLesson is Json { title: Name, kit: Int, cards: Entries, reactions: List<Stage> = [] }
+data NewLesson { title: Name, kit: Int, cards: Entries, reactions: List<Stage>? }
+NewLesson is Json { null_is_none = false }
 
 // `card` keeps just the lessons that use that card.
 data Filter { card: Int? = none }
@@ -77,7 +78,7 @@ fn show_lesson(user: SignedIn<Text>, edit tx: Tx, id: Int) -> Lesson {
 }
 
 fn add_lesson(author: Author, edit tx: Tx, new: NewLesson) -> Created<Lesson> {
-  schedule = new.schedule()
+  schedule = new.schedule(current_reactions: [])
   check_references(edit tx, new)
   lessons = access.editable_lessons(author)
   id = row.required(tx.execute_one<Int>("""
@@ -93,9 +94,11 @@ fn replace_lesson(author: Author, edit tx: Tx, id: Int, new: NewLesson) -> Lesso
     after Db.write returned _ { published.check_lesson(_, id) returned _ }
   }
 
-  schedule = new.schedule()
-  check_references(edit tx, new)
+  // If there's no such lesson, the update gives the 404, once the body has been checked.
   lessons = access.editable_lessons(author)
+  current = tx.find<LessonRow>(lessons.read_only(), id)
+  schedule = new.schedule(current_reactions: current?.reactions else [])
+  check_references(edit tx, new)
   tx.must_change("""
     update {lessons}
     set title = {new.title}, kit_id = {new.kit}, reactions = {schedule.reactions}::integer[]
@@ -127,8 +130,10 @@ fn delete_lesson(author: Author, edit tx: Tx, id: Int) {
   tx.must_change("delete from {access.editable_lessons(author)} where id = {id}")
 }
 
-fn NewLesson.schedule(self) -> Schedule {
-  Schedule(@cards.map(entry => entry.with_defaults()), @reactions) catch flaw {
+// Without `reactions`, a lesson keeps its current ones, and they're checked in the same way.
+fn NewLesson.schedule(self, current_reactions: List<Stage>) -> Schedule {
+  reactions = @reactions else current_reactions
+  Schedule(@cards.map(entry => entry.with_defaults()), reactions) catch flaw {
     fail error.new(422, describe(flaw), "bad_stages")
   }
 }

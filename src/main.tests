@@ -1142,8 +1142,9 @@ test "the reactions that a save keeps are checked as if it had sent them" {
     expect is_refused(admin().put("/lessons/1", staged(reactants())), 422, "bad_stages")
     expect saved_rows() == before
 
-    // Stages come before the kit, as always.
+    // Stages come before the kit, and a lesson that doesn't exist has no reactions to check.
     expect is_refused(admin().put("/lessons/1", staged(reactants(), kit_id: 9)), 422, "bad_stages")
+    expect admin().put("/lessons/2", staged(reactants())).status() == 404
 
     expect admin().post("/lessons/1/withdraw", "").status() == 200
     expect is_refused(admin().put("/lessons/1", staged(reactants())), 422, "bad_stages")

@@ -100,13 +100,15 @@ def largest_stages():
         last = call("POST", "/lessons", plan, 201)["id"]
         call("POST", f"/lessons/{last}/publish")
 
-    shown = call("PUT", f"/lessons/{last}", standing, label="replace a lesson of the most stages")
+    shown = call("PUT", f"/lessons/{last}", {**standing, "reactions": []}, label="replace a lesson of the most stages")
     assert [stage["needs"]["carbon"] for stage in shown["stages"]] == [MAX_COPIES * stage for stage in stages]
 
     # Only the last lesson has this card, in its last stage.
     odd = add_card(recipe)
     reacting["cards"][-1]["card"] = odd["id"]
     call("PUT", f"/lessons/{last}", reacting, label="replace it with one of the most reactions")
+    retitled = {"title": "A new title", "kit": kit, "cards": reacting["cards"]}
+    assert call("PUT", f"/lessons/{last}", retitled, label="save it without them")["reactions"] == stages[1:]
     assert call("GET", f"/lessons/{last}", label="read that lesson")["needs"]["carbon"] == MAX_COPIES
 
     stock["pieces"]["carbon"] -= 1
