@@ -39,7 +39,7 @@ None. The owner has settled the earlier ones, and their answers are among the ru
 - Lessons are numbered in sequence, so a gap shows a teacher that one is a draft or was deleted. It doesn't show which, or anything about it.
 - A teacher's kit is compared with every published lesson, whichever kit it was written for. Not even an admin can list another account's kits. A `?card=` that names no card gives an empty list, as one that no lesson uses does.
 - A `lesson_count` is of the lessons that the caller may see. So a teacher's leaves out drafts, and a card that only drafts use is among a teacher's unused cards, though it can't be deleted.
-- A write that's repeated under its `Idempotency-Key` gets its first reply, with the `lesson_count` as it was then.
+- A write that's repeated under its `Idempotency-Key` gets its first reply, with the `lesson_count` as it was then. So rules 12 and 13 speak of the time when that reply was made.
 - An empty value gets 400 in `GET /lessons?card=` and `GET /cards?unused=`. So does an id that doesn't fit in 64 bits, as in any other query.
 - A teacher's kit gets a random id of up to 15 digits, so that it says nothing about other people's kits. Kits that were given an id in sequence keep it. They're listed oldest first.
 - An admin can hand out any account's token and use it, and then sees that account's kits. The account's own token stops working.

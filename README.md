@@ -8,6 +8,8 @@ It needs Postgres 14 or later. Build it with `stet build`, and start it on an em
     export ADMIN_TOKEN=$(openssl rand -hex 16)
     DATABASE_URL=postgres://localhost/molecules tmp/main
 
+A new build upgrades the database as it starts. **Don't leave an earlier build running on an upgraded database, or start one there.** Nothing keeps it from starting, but it may misread the lessons. One from before stages, for example, shows a lesson as needing all of its models at once.
+
 It listens on 127.0.0.1:8080, unless you set HOST or PORT. With the same ADMIN_TOKEN in another shell, try this, which needs curl and jq:
 
 ```sh
