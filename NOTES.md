@@ -1,7 +1,7 @@
 # Notes
 
 ## Open questions about the spec
-None. The owner has settled the earlier ones, and their answers are among the rules below.
+- Should there be a limit on how many published lessons use one card? An edit checks them all, and a request has 30 s. With 3,000 lessons of the largest size it took 17 to 19 s, whether or not they repeated the card. So rule 14 would probably stop holding at about 5,000 of those.
 
 ## Rules that must always hold
 1. No atom has more bonds than its piece has sockets.
