@@ -97,6 +97,9 @@ Every reply that shows a card has its **`lesson_count`**, which is how many less
 
 A list comes in pages of up to 100, so pass its `next` as `?after=`. A write that's sent again with the same `Idempotency-Key` header isn't done twice, apart from a request for a token. A refusal has an `error` in words, and usually a `code`. Its status is 400 for a malformed request, 422 for a molecule or a lesson that can't be made, such as `bad_stages`, 409 for a conflict such as `kit_too_small`, `unbalanced`, `wrong_revision` or `in_use`, and 429 for too many saves of one's own kits. An edit that would leave published lessons both short and unbalanced gets `kit_too_small`.
 
+## A known limit
+Any number of published lessons may use one card. An edit to the card checks them all, so it takes longer the more there are, and a request has 30 s. With 3,000 lessons of the largest size, an edit took 17 to 19 s, whether or not they repeated the card. At about 5,000 of those it would probably run out of time, though that many haven't been tried.
+
 ## What's checked
 **Proved, of molecules**
 - In every molecule that the program draws, joins, cuts or reads from the database, no atom has more bonds than sockets, every bond joins two different atoms of that molecule, and two atoms have at most one bond.
@@ -147,4 +150,4 @@ These proofs say which of the functions in src/access.stet a request uses. The S
 - That a teacher's saves can only add so many rows in an hour.
 - That Postgres gives each piece the same sockets as the program, that a piece's name gives its element as Postgres assumes, and that earlier releases' data is migrated.
 - The largest cards and lessons, which test/largest.py sends to the built server.
-- That an edit to a card is quick however often its lessons list it. test/repeats.py, which needs psql, times that on the built server, and a test counts the rows that Postgres's checks read over random lessons. An edit still takes longer the more published lessons it reaches.
+- That an edit to a card is quick however often its lessons list it. test/repeats.py, which needs psql, times that on the built server, and a test counts the rows that Postgres's checks read over random lessons.
