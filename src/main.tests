@@ -8,15 +8,18 @@ import server/access_test { Customer }
 import server/db { Schema }
 import server/request_search
 import server/row
-import server/scenarios { Reply, TestClient, anonymous, as_user, kill, set_peer, start, wait }
+import server/scenarios { Reply, TestClient, anonymous, kill, set_peer, start, wait }
 import server/test_db
 import server/two_worlds
-import ./molecule { Bond }
 import ./pieces { Piece }
+import ./scenes/helpers {
+  Seed, add_account, add_card, add_kit, admin, admin_token, atom_of, carbon_row, commits, count_of,
+  cut, doubled, edit_card, is_refused, join, kit, lesson_counts, lessons_of, listed_ids, methane,
+  of_each_stage, oxide, post_card, row_of, saved_rows, unused_cards, uses_match_entries, water,
+  with_key, with_token,
+}
 
 with scenarios
-
-const admin_token: Str = "the admin's token for tests"
 
 // The test database accepts any client, so its password is empty.
 with Keys, KeyChecks =
@@ -29,16 +32,6 @@ fn first_release() -> List<db.Step> { copy database.Migrations.steps[..10] }
 
 // ## Accounts
 
-fn with_token(name: Str, token: Str) -> TestClient {
-  as_user(name).with_header("authorization", "Bearer {token}")
-}
-
-fn with_key(client: TestClient, key: Str) -> TestClient {
-  client.with_header("idempotency-key", key)
-}
-
-fn admin() -> TestClient { with_token("admin", admin_token) }
-
 test "an admin adds accounts, and a stranger can't" {
   with_server(() => {
     body = `{"name":"ann","role":"author"}`
@@ -46,13 +39,6 @@ test "an admin adds accounts, and a stranger can't" {
     expect admin().post("/accounts", `{"name":"bo","role":"pupil"}`).status() == 400
     expect anonymous().post("/accounts", body).status() == 401
   })
-}
-
-fn add_account(name: Str, role: Str) -> TestClient {
-  id = admin()
-    .post("/accounts", json.object().put("name", name).put("role", role).finish())
-    .int_at("id")
-  with_token(name, admin().post("/accounts/{id}/token", "").text_at("token"))
 }
 
 test "only an admin hands out tokens, and a new token ends the last one" {
@@ -122,20 +108,6 @@ test "the catalog gives each piece's sockets" {
 
 // ## Cards
 
-const water: Str = `{"type":"draw","atoms":["oxygen","hydrogen","hydrogen"],"bonds":[{"from":1,"to":2},{"from":3,"to":1}],"steps":[[1],[2,3]]}`
-
-const methane: Str = `{"type":"draw","atoms":["carbon","hydrogen","hydrogen","hydrogen","hydrogen"],"bonds":[{"from":1,"to":2},{"from":1,"to":3},{"from":1,"to":4},{"from":1,"to":5}],"steps":[[1],[2,3,4],[5]]}`
-
-fn post_card(client: TestClient, recipe: Str, name: Str = "A card") -> Reply {
-  client.post("/cards", "\{\"name\":\"{name}\",\"molecule\":{recipe}}")
-}
-
-fn add_card(client: TestClient, recipe: Str) -> Int { post_card(client, recipe).int_at("id") }
-
-fn is_refused(reply: Reply, status: Int, code: Str) -> Bool {
-  reply.status() == status and reply.text_at("code") == code
-}
-
 test "an author draws a card, and a teacher reads it after a restart" {
   with_server(() => {
     (ann, tom) = (add_account("ann", "author"), add_account("tom", "teacher"))
@@ -189,14 +161,6 @@ test "a retry doesn't add a card twice, even if a reply is lost" {
 
 // ## Joins and cuts
 
-fn atom_of(card: Int, atom: Int, revision: Int = 1) -> Text {
-  json.object().put("card", card).put("revision", revision).put("atom", atom).finish()
-}
-
-fn join(first: Str, second: Str, order: Int = 1) -> Text {
-  "\{\"type\":\"join\",\"first\":{first},\"second\":{second},\"order\":{order}}"
-}
-
 test "a join makes a new card, and leaves the two that it copies" {
   with_server(() => {
     (one, two) = (post_card(admin(), methane), post_card(admin(), water))
@@ -236,16 +200,6 @@ test "a join that can't be made is refused" {
   })
 }
 
-fn cut(card: Int, keep: Int, remove: Int, revision: Int = 1) -> Text {
-  json.object()
-    .put("type", "cut")
-    .put("card", card)
-    .put("revision", revision)
-    .put("keep", keep)
-    .put("remove", remove)
-    .finish()
-}
-
 test "a cut makes a new card, and leaves the one that it copies" {
   with_server(() => {
     recipe = join(atom_of(add_card(admin(), methane), 1), atom_of(add_card(admin(), water), 1))
@@ -270,10 +224,6 @@ test "a cut that can't be made is refused" {
 }
 
 // ## Editing a card
-
-fn edit_card(client: TestClient, id: Int, recipe: Str, revision: Int = 1) -> Reply {
-  client.patch("/cards/{id}", "\{\"revision\":{revision},\"molecule\":{recipe}}")
-}
 
 test "a card is joined, cut and renamed in place, and its copies stay as they were" {
   with_server(() => {
@@ -316,11 +266,6 @@ test "when two authors edit a card at once, one is told, and the other's is save
 
 // ## Kits
 
-fn kit(carbon: Int, hydrogen: Int, oxygen: Int = 0, name: Str = "A kit") -> Text {
-  counts = json.object().put("carbon", carbon).put("oxygen", oxygen).put("hydrogen", hydrogen)
-  json.object().put("name", name).object("pieces", counts).finish()
-}
-
 test "authors keep the list of kits, and teachers read it" {
   with_server(() => {
     (ann, tom) = (add_account("ann", "author"), add_account("tom", "teacher"))
@@ -342,8 +287,6 @@ test "a kit counts each known piece once" {
 }
 
 // ## Lessons
-
-fn add_kit(body: Str) -> Int { admin().post("/kits", body).int_at("id") }
 
 // Each pair is a card and its number of copies.
 fn lesson(kit_id: Int, cards: [(Int, Int)], title: Str = "A lesson") -> Text {
@@ -399,8 +342,6 @@ fn publish(id: Int) -> Reply { admin().post("/lessons/{id}/publish", "") }
 fn add_published(kit_id: Int, cards: [(Int, Int)]) -> Int {
   publish(admin().post("/lessons", lesson(kit_id, cards)).int_at("id")).int_at("id")
 }
-
-fn doubled(card: Int) -> Text { join(atom_of(card, 1), atom_of(card, 1)) }
 
 test "a lesson is published only if its kit is enough, and teachers see it only then" {
   with_server(() => {
@@ -500,15 +441,6 @@ test "the database refuses a bad write that goes around the routes" {
   })
 }
 
-// Sends some statements in one transaction. Returns false if the database refuses them.
-fn commits(statements: [sql.Statement]) -> Bool {
-  with db.Pool = db.new_pool(), db.Db = test_db.of_scene() {
-    db.transaction(tx => for each in statements { tx.execute(each) }) catch _ { return false }
-  }
-
-  true
-}
-
 test "the database refuses an overfull atom, an empty step, a gap or a lesson with no cards" {
   with_server(() => {
     _ = add_published(add_kit(kit(1, 4)), [(add_card(admin(), methane), 1)])
@@ -584,10 +516,6 @@ test "the database adds those rules to the first release's cards and lessons" {
 }
 
 // ## Teachers' kits
-
-fn listed_ids(page: Reply) -> List<Int> {
-  List.filled_by(page.int_at("items.size"), i => page.int_at("items.{i}.id"))
-}
 
 // Returns the ids of the lessons on this page that the kit can build.
 fn buildable(page: Reply) -> List<Int> {
@@ -749,16 +677,6 @@ const co2 = 6
 const h2o = 7
 const student_kit = 1
 
-// Draws one piece with some oxygens, each on a double bond.
-fn oxide(piece: Str, oxygens: Int) -> Text {
-  json.object()
-    .put("type", "draw")
-    .put("atoms", [copy piece] + List.filled(oxygens, copy "oxygen"))
-    .put("bonds", List.filled_by(oxygens, at => Bond { from: 1, to: at + 2, order: 2 }))
-    .put("steps", [List.filled_by(oxygens + 1, at => at + 1)])
-    .finish()
-}
-
 fn with_classroom(scene: fn()) {
   with_server(() => {
     _ = add_card(admin(), methane)
@@ -873,13 +791,6 @@ test "a lesson that was saved before stages has one" {
     expect shown.json_at("reactions") == "[]"
     expect is_refused(publish(2), 409, "kit_too_small")
   })
-}
-
-fn of_each_stage(lesson_reply: Reply, field: Str) -> List<Text> {
-  List.filled_by(
-    lesson_reply.int_at("stages.size"),
-    at => lesson_reply.json_at("stages.{at}.{field}"),
-  )
 }
 
 // Returns the `can_build`, `missing` and `short_stages` that a teacher gets for the first lesson.
@@ -1185,11 +1096,6 @@ test "a save that leaves out reactions never undoes those that another author se
 // ## The database's list of each lesson's cards
 // Its rules find a changed card's lessons in card_use, so they would miss any that isn't there.
 
-fn uses_match_entries() -> Bool {
-  test_db.rows("select lesson_id, card_id from card_use order by 1, 2")
-    == test_db.rows("select distinct lesson_id, card_id from lesson_card order by 1, 2")
-}
-
 // Changes a card of one atom, around the routes.
 fn commits_piece(card: Int, piece: Str) -> Bool {
   commits([
@@ -1334,10 +1240,6 @@ fn with_two_lessons(scene: fn(TestClient, TestClient)) {
   })
 }
 
-fn lessons_of(client: TestClient, card: Int) -> List<Int> {
-  listed_ids(client.get("/lessons?card={card}"))
-}
-
 test "a card's lessons are listed once each, oldest first, and in the usual form" {
   with_two_lessons((ann, tom) => {
     for client in [ann, tom] {
@@ -1360,14 +1262,6 @@ test "an id that names no card has no lessons, and one that isn't a whole number
   })
 }
 
-fn lesson_counts(page: Reply) -> List<Int> {
-  List.filled_by(page.int_at("items.size"), at => page.int_at("items.{at}.lesson_count"))
-}
-
-fn count_of(client: TestClient, card: Int) -> Int {
-  client.get("/cards/{card}").int_at("lesson_count")
-}
-
 test "a card counts each lesson once, however many entries, copies or stages have it" {
   with_two_lessons((ann, tom) => {
     for client in [ann, tom] {
@@ -1378,8 +1272,6 @@ test "a card counts each lesson once, however many entries, copies or stages hav
     }
   })
 }
-
-fn unused_cards(client: TestClient) -> List<Int> { listed_ids(client.get("/cards?unused=true")) }
 
 test "unused=true keeps the cards that no lesson uses, false keeps all, and no other word will do" {
   with_two_lessons((ann, tom) => {
@@ -1672,17 +1564,6 @@ fn Catalog.expect_uses(self, client: TestClient, card: Int, sees_drafts: Bool) {
   expect unused_cards(client) == ids.filter(id => @lessons_using(id, sees_drafts).is_empty())
 }
 
-fn row_of(piece: Piece, size: Int) -> Text {
-  json.object()
-    .put("type", "draw")
-    .put("atoms", List.filled(size, piece))
-    .put("bonds", List.filled_by(size - 1, at => Bond { from: at + 1, to: at + 2 }))
-    .put("steps", List.filled_by(size, at => [at + 1]))
-    .finish()
-}
-
-fn carbon_row(size: Int) -> Text { row_of(:carbon, size) }
-
 fn kit_of(box: [Piece]) -> Text {
   json.object().put("name", "A kit").put("pieces", lacking([box], [])).finish()
 }
@@ -1934,19 +1815,6 @@ test "deleting a card changes and shows nothing else, and a teacher can't do it"
     expect saved_rows() == before
   })
 }
-
-fn saved_rows() -> List<List<Text?>> {
-  test_db.rows("""
-    select account::text from account union all select teacher_kit::text from teacher_kit
-    union all select kit::text from kit union all select card::text from card
-    union all select atom::text from atom union all select bond::text from bond
-    union all select lesson::text from lesson union all select lesson_card::text from lesson_card
-    order by 1
-    """)
-}
-
-// A search takes about 40 seconds, so all 128 of the library's seeds would take too long.
-type Seed = u8 where it < 16
 
 test "no run of requests breaks a rule or gets a 500" (seed: Seed) {
   set_time_limit(5m)
