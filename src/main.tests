@@ -13,10 +13,10 @@ import server/test_db
 import server/two_worlds
 import ./pieces { Piece }
 import ./scenes/helpers {
-  Seed, add_account, add_card, add_kit, admin, admin_token, atom_of, carbon_row, commits, count_of,
-  cut, doubled, edit_card, is_refused, join, kit, lesson_counts, lessons_of, listed_ids, methane,
-  of_each_stage, oxide, post_card, row_of, saved_rows, unused_cards, uses_match_entries, water,
-  with_key, with_token,
+  Seed, add_account, add_card, add_kit, add_published, admin, admin_token, atom_of, carbon_row,
+  commits, count_of, cut, doubled, edit_card, entry, is_refused, join, kit, lesson, lesson_counts,
+  lessons_of, listed_ids, methane, of_each_stage, oxide, post_card, post_lesson, publish, row_of,
+  saved_rows, unused_cards, uses_match_entries, water, with_key, with_token,
 }
 
 with scenarios
@@ -288,17 +288,10 @@ test "a kit counts each known piece once" {
 
 // ## Lessons
 
-// Each pair is a card and its number of copies.
-fn lesson(kit_id: Int, cards: [(Int, Int)], title: Str = "A lesson") -> Text {
-  entries =
-    cards.map(((card, copies)) => json.object().put("card", card).put("copies", copies).finish())
-  "\{\"title\":\"{title}\",\"kit\":{kit_id},\"cards\":[{entries.join(",")}]}"
-}
-
 test "a lesson shows what it needs and what its kit lacks, as its cards change" {
   with_server(() => {
     (gas, liquid) = (add_card(admin(), methane), add_card(admin(), water))
-    added = admin().post("/lessons", lesson(add_kit(kit(2, 9)), [(liquid, 1), (gas, 2)]))
+    added = post_lesson(lesson(add_kit(kit(2, 9)), [entry(liquid), entry(gas, copies: 2)]))
     expect added.json_at("cards")
       == `[{"card":2,"copies":1,"stage":1,"until":1},{"card":1,"copies":2,"stage":1,"until":1}]`
     expect added.json_at("needs") == `{"hydrogen":10,"carbon":2,"oxygen":1}`
@@ -308,25 +301,21 @@ test "a lesson shows what it needs and what its kit lacks, as its cards change" 
     expect admin().get("/lessons/1").json_at("missing") == `{"hydrogen":3,"carbon":1}`
 
     // A card that's listed twice is built twice.
-    replaced = admin().put("/lessons/1", lesson(1, [(gas, 1), (gas, 1)]))
+    replaced = admin().put("/lessons/1", lesson(1, [entry(gas), entry(gas)]))
     expect replaced.json_at("needs") == `{"hydrogen":8,"carbon":2}`
       and replaced.json_at("missing") == "\{}"
-    expect admin().put("/lessons/2", lesson(1, [(gas, 1)])).status() == 404
+    expect admin().put("/lessons/2", lesson(1, [entry(gas)])).status() == 404
   })
 }
 
 test "a lesson's cards and kit have to exist, for as long as it does" {
   with_server(() => {
     (card, kit_id) = (add_card(admin(), methane), add_kit(kit(1, 4)))
-    expect is_refused(admin().post("/lessons", lesson(9, [(card, 1)])), 422, "no_such_kit")
-    expect is_refused(
-      admin().post("/lessons", lesson(kit_id, [(card, 1), (9, 1)])),
-      422,
-      "no_such_card",
-    )
-    expect admin().post("/lessons", lesson(kit_id, [(card, 0)])).status() == 400
-    expect admin().post("/lessons", lesson(kit_id, [])).status() == 400
-    expect admin().post("/lessons", lesson(kit_id, [(card, 1)])).status() == 201
+    expect is_refused(post_lesson(lesson(9, [entry(card)])), 422, "no_such_kit")
+    expect is_refused(post_lesson(lesson(kit_id, [entry(card), entry(9)])), 422, "no_such_card")
+    expect post_lesson(lesson(kit_id, [entry(card, copies: 0)])).status() == 400
+    expect post_lesson(lesson(kit_id, [])).status() == 400
+    expect post_lesson(lesson(kit_id, [entry(card)])).status() == 201
 
     for path in ["/cards/1", "/kits/1"] { expect is_refused(admin().delete(path), 409, "in_use") }
     for path in ["/lessons/1", "/cards/1", "/kits/1"] {
@@ -337,16 +326,10 @@ test "a lesson's cards and kit have to exist, for as long as it does" {
 
 // ## Publishing
 
-fn publish(id: Int) -> Reply { admin().post("/lessons/{id}/publish", "") }
-
-fn add_published(kit_id: Int, cards: [(Int, Int)]) -> Int {
-  publish(admin().post("/lessons", lesson(kit_id, cards)).int_at("id")).int_at("id")
-}
-
 test "a lesson is published only if its kit is enough, and teachers see it only then" {
   with_server(() => {
     tom = add_account("tom", "teacher")
-    _ = admin().post("/lessons", lesson(add_kit(kit(2, 7)), [(add_card(admin(), methane), 2)]))
+    _ = post_lesson(lesson(add_kit(kit(2, 7)), [entry(add_card(admin(), methane), copies: 2)]))
     expect is_refused(publish(1), 409, "kit_too_small")
     expect tom.get("/lessons/1").status() == 404 and tom.get("/lessons").int_at("items.size") == 0
 
@@ -360,9 +343,9 @@ test "a lesson is published only if its kit is enough, and teachers see it only 
 test "no edit to a card, a kit or a lesson leaves a published lesson short" {
   with_server(() => {
     (card, small) = (add_card(admin(), methane), add_kit(kit(0, 0)))
-    _ = add_published(add_kit(kit(9, 99, oxygen: 9)), [(card, 1)])
+    _ = add_published(add_kit(kit(9, 99, oxygen: 9)), [entry(card)])
     tight = add_kit(kit(4, 11))
-    id = add_published(tight, [(card, 2)])
+    id = add_published(tight, [entry(card, copies: 2)])
     paths = [copy "/cards/{card}", "/kits/{tight}", "/lessons/{id}"]
     before = paths.map(path => admin().get(path).body)
 
@@ -373,8 +356,8 @@ test "no edit to a card, a kit or a lesson leaves a published lesson short" {
       refusal,
       edit_card(admin(), card, water),
       admin().put("/kits/{tight}", kit(4, 7)),
-      admin().put("/lessons/{id}", lesson(tight, [(card, 3)])),
-      admin().put("/lessons/{id}", lesson(small, [(card, 2)])),
+      admin().put("/lessons/{id}", lesson(tight, [entry(card, copies: 3)])),
+      admin().put("/lessons/{id}", lesson(small, [entry(card, copies: 2)])),
     ] {
       expect is_refused(reply, 409, "kit_too_small")
     }
@@ -388,7 +371,7 @@ test "no edit to a card, a kit or a lesson leaves a published lesson short" {
 test "a cut is refused if its new hydrogens aren't in the kit" {
   with_server(() => {
     card = add_card(admin(), water.replace("hydrogen", "chlorine"))
-    _ = add_published(add_kit(`{"name":"A kit","pieces":{"oxygen":1,"chlorine":2}}`), [(card, 1)])
+    _ = add_published(add_kit(`{"name":"A kit","pieces":{"oxygen":1,"chlorine":2}}`), [entry(card)])
     expect is_refused(edit_card(admin(), card, cut(card, 1, 2)), 409, "kit_too_small")
   })
 }
@@ -397,7 +380,7 @@ test "of several changes at once that each fit alone, only one is saved" {
   with_server(() => {
     (one, two, kit_id) =
       (add_card(admin(), methane), add_card(admin(), methane), add_kit(kit(3, 12)))
-    id = add_published(kit_id, [(one, 1), (two, 1)])
+    id = add_published(kit_id, [entry(one), entry(two)])
     statuses = tasks.map_index(3, i => match i {
       0 => edit_card(admin(), one, doubled(one)).status()
       1 => edit_card(admin(), two, doubled(two)).status()
@@ -412,7 +395,7 @@ test "of several changes at once that each fit alone, only one is saved" {
 test "a lesson isn't published while its card grows" {
   with_server(() => {
     card = add_card(admin(), methane)
-    _ = admin().post("/lessons", lesson(add_kit(kit(1, 4)), [(card, 1)]))
+    _ = post_lesson(lesson(add_kit(kit(1, 4)), [entry(card)]))
     replies = tasks.map_index(2, i => if i == 0 {
       publish(1)
     } else {
@@ -425,7 +408,7 @@ test "a lesson isn't published while its card grows" {
 
 test "the database refuses a bad write that goes around the routes" {
   with_server(() => {
-    _ = add_published(add_kit(kit(1, 4)), [(add_card(admin(), methane), 1)])
+    _ = add_published(add_kit(kit(1, 4)), [entry(add_card(admin(), methane))])
     _ = add_card(admin(), water)
     with db.Pool = db.new_pool(), db.Db = test_db.of_scene() {
       db.transaction(tx => tx.execute("update kit set name = 'Renamed'"))
@@ -443,7 +426,7 @@ test "the database refuses a bad write that goes around the routes" {
 
 test "the database refuses an overfull atom, an empty step, a gap or a lesson with no cards" {
   with_server(() => {
-    _ = add_published(add_kit(kit(1, 4)), [(add_card(admin(), methane), 1)])
+    _ = add_published(add_kit(kit(1, 4)), [entry(add_card(admin(), methane))])
     expect not commits(["update bond set bond_order = 2 where to_atom = 2"])
     expect not commits(["insert into bond values (1, 2, 3, 1)"])
     expect not commits(["update atom set step = 2 where number = 1"])
@@ -530,8 +513,11 @@ test "a teacher learns which lessons their kit can still build after a card chan
     tom = add_account("tom", "teacher")
     (gas, liquid, kit_id) =
       (add_card(admin(), methane), add_card(admin(), water), add_kit(kit(9, 30, oxygen: 9)))
-    for cards in [[(gas, 1)], [(liquid, 2)], [(gas, 2)]] { _ = add_published(kit_id, cards) }
-    _ = admin().post("/lessons", lesson(kit_id, [(gas, 1)], title: "A draft"))
+    for only in [entry(gas), entry(liquid, copies: 2), entry(gas, copies: 2)] {
+      _ = add_published(kit_id, [only])
+    }
+
+    _ = post_lesson(lesson(kit_id, [entry(gas)], title: "A draft"))
     added = tom.post("/my-kits", kit(2, 8, oxygen: 2))
     expect added.status() == 201
     own = "/my-kits/{added.int_at("id")}"
@@ -652,7 +638,7 @@ test "whatever saves a teacher sends at once, they add a bounded number of rows"
 test "while the database is down, a teacher isn't told that their token or kit is gone" {
   with_server(() => {
     tom = add_account("tom", "teacher")
-    _ = add_published(add_kit(kit(1, 4)), [(add_card(admin(), methane), 1)])
+    _ = add_published(add_kit(kit(1, 4)), [entry(add_card(admin(), methane))])
     own = "/my-kits/{tom.post("/my-kits", kit(1, 4)).int_at("id")}"
 
     set_peer("sql", :down)
@@ -693,20 +679,10 @@ fn with_classroom(scene: fn()) {
   })
 }
 
-fn entry(card: Int, stage: Int, until: Int? = none, copies: Int = 1) -> Text {
-  fields = json.object().put("card", card).put("copies", copies).put("stage", stage)
-  if until is some(last) { fields.put("until", last).finish() } else { fields.finish() }
-}
-
-fn staged(entries: [Text], kit_id: Int = student_kit) -> Text {
-  "\{\"title\":\"A lesson\",\"kit\":{kit_id},\"cards\":[{entries.join(",")}]}"
-}
-
-fn post_lesson(body: Str) -> Reply { admin().post("/lessons", body) }
-
 test "entries keep their order, and stand for just their own stage unless they say otherwise" {
   with_classroom(() => {
-    added = post_lesson(staged([entry(co2, 2, copies: 3), `{"card":1,"until":2}`, `{"card":7}`]))
+    entries = [entry(co2, 2, copies: 3), `{"card":1,"until":2}`, `{"card":7}`]
+    added = post_lesson(lesson(student_kit, entries))
     expect added.json_at("cards")
       == `[{"card":6,"copies":3,"stage":2,"until":2},{"card":1,"copies":1,"stage":1,"until":2},{"card":7,"copies":1,"stage":1,"until":1}]`
     expect admin().get("/lessons/1").body == added.body
@@ -725,18 +701,15 @@ fn expect_bad_stages(body: Str, words: Str) {
 
 test "even a draft is refused an empty stage, or an until that's out of place" {
   with_classroom(() => {
-    _ = post_lesson(staged([entry(ch4, 1)]))
-    expect_bad_stages(staged([entry(ch4, 1), entry(o2, 3)]), "stage 2 builds nothing")
-    expect_bad_stages(staged([entry(ch4, 1, until: 3), entry(o2, 3)]), "stage 2 builds nothing")
-    expect_bad_stages(staged([entry(ch4, 2)]), "stage 1 builds nothing")
-    expect_bad_stages(
-      staged([entry(ch4, 1), entry(o2, 2, until: 1)]),
-      "until 1 is before its entry's stage, which is 2",
-    )
-    expect_bad_stages(
-      staged([entry(ch4, 1, until: 3), entry(o2, 2)]),
-      "until 3 is after the last stage, which is 2",
-    )
+    _ = post_lesson(lesson(student_kit, [entry(ch4, 1)]))
+    cases: List<(List<Text>, Text)> = [
+      ([entry(ch4, 1), entry(o2, 3)], "stage 2 builds nothing"),
+      ([entry(ch4, 1, until: 3), entry(o2, 3)], "stage 2 builds nothing"),
+      ([entry(ch4, 2)], "stage 1 builds nothing"),
+      ([entry(ch4, 1), entry(o2, 2, until: 1)], "until 1 is before its entry's stage, which is 2"),
+      ([entry(ch4, 1, until: 3), entry(o2, 2)], "until 3 is after the last stage, which is 2"),
+    ]
+    for (entries, words) in cases { expect_bad_stages(lesson(student_kit, entries), words) }
     expect not commits(["update lesson_card set stage = 2"])
   })
 }
@@ -747,16 +720,23 @@ test "a stage or an until is a whole number from 1 to 100" {
   with_classroom(() => {
     for field in ["stage", "until"] {
       for value in not_stages {
-        expect post_lesson(staged(["\{\"card\":1,\"{field}\":{value}}"])).status() == 400
+        flawed = json.object().put("card", ch4).raw(field, value).finish()
+        expect post_lesson(lesson(student_kit, [flawed])).status() == 400
       }
     }
 
-    expect post_lesson(staged(List.filled_by(100, at => entry(ch4, at + 1)))).status() == 201
+    most_stages = List.filled_by(100, at => entry(ch4, at + 1))
+    expect post_lesson(lesson(student_kit, most_stages)).status() == 201
   })
 }
 
 fn alkanes(methane_until: Int? = none) -> Text {
-  staged([entry(ch4, 1, methane_until), entry(c2h6, 2), entry(c3h8, 3), entry(c4h10, 4)])
+  lesson(student_kit, [
+    entry(ch4, 1, methane_until),
+    entry(c2h6, 2),
+    entry(c3h8, 3),
+    entry(c4h10, 4),
+  ])
 }
 
 test "models that are built in turn use the same pieces" {
@@ -764,7 +744,7 @@ test "models that are built in turn use the same pieces" {
     expect post_lesson(alkanes()).json_at("needs") == `{"hydrogen":10,"carbon":4}`
     expect publish(1).status() == 200
 
-    at_once = post_lesson(lesson(student_kit, [(ch4, 1), (c2h6, 1), (c3h8, 1), (c4h10, 1)]))
+    at_once = post_lesson(lesson(student_kit, [entry(ch4), entry(c2h6), entry(c3h8), entry(c4h10)]))
     expect at_once.json_at("needs") == `{"hydrogen":28,"carbon":10}`
     expect at_once.json_at("reactions") == "[]"
     expect at_once.json_at("stages")
@@ -819,7 +799,7 @@ test "a model that's left standing counts in each stage, and a teacher learns wh
 test "each piece's need comes from the stage that takes most of it" {
   with_classroom(() => {
     exact = add_kit(kit(3, 8, oxygen: 6))
-    added = post_lesson(staged([entry(co2, 2, copies: 3), entry(ch4, 1, copies: 2)], exact))
+    added = post_lesson(lesson(exact, [entry(co2, 2, copies: 3), entry(ch4, 1, copies: 2)]))
     expect added.int_at("cards.0.card") == co2 and added.int_at("cards.1.card") == ch4
     expect added.json_at("needs") == `{"hydrogen":8,"carbon":3,"oxygen":6}`
     expect publish(1).status() == 200
@@ -837,11 +817,6 @@ test "each piece's need comes from the stage that takes most of it" {
 
 // ## Reactions
 
-// Adds reactions, as JSON, to a lesson.
-fn with_reactions(body: Str, reactions: Str) -> Text {
-  "{body[..body.size - 1]},\"reactions\":{reactions}}"
-}
-
 fn burning(
   waters: Int = 2,
   reactions: Str = "[2]",
@@ -849,7 +824,7 @@ fn burning(
   also: [Text] = [],
 ) -> Text {
   entries = [entry(ch4, 1), entry(o2, 1, copies: 2), entry(co2, 2), entry(h2o, 2, copies: waters)]
-  with_reactions(staged(entries + also, kit_id), reactions)
+  lesson(kit_id, entries + also, reactions)
 }
 
 test "burning methane balances, even with another model left standing" {
@@ -877,7 +852,7 @@ test "a draft shows what each reaction has too much or too little of" {
     expect of_each_stage(replaced, "unbalanced") == [`{}`, `{}`, `{"H":2,"C":1,"O":-4}`]
 
     // A reaction that takes nothing apart makes its atoms from nothing.
-    from_nothing = with_reactions(staged([entry(o2, 1, until: 2), entry(o2, 2)]), "[2]")
+    from_nothing = lesson(student_kit, [entry(o2, 1, until: 2), entry(o2, 2)], reactions: "[2]")
     expect of_each_stage(post_lesson(from_nothing), "unbalanced") == [`{}`, `{"O":2}`]
     expect admin().put("/lessons/1", alkanes()).json_at("reactions") == "[2,3]"
   })
@@ -888,7 +863,7 @@ test "one sulfur piece balances another, though the kit needs both" {
     (so2, so3) = (add_card(admin(), oxide("sulfur_4", 2)), add_card(admin(), oxide("sulfur_6", 3)))
     entries = [entry(so2, 1, copies: 2), entry(o2, 1), entry(so3, 2, copies: 2)]
     kit_id = add_kit(`{"name":"A kit","pieces":{"oxygen":6,"sulfur_4":2,"sulfur_6":2}}`)
-    added = post_lesson(with_reactions(staged(entries, kit_id), "[2]"))
+    added = post_lesson(lesson(kit_id, entries, reactions: "[2]"))
     expect of_each_stage(added, "unbalanced") == [`{}`, `{}`]
     expect added.json_at("needs") == `{"oxygen":6,"sulfur_4":2,"sulfur_6":2}`
     expect publish(1).status() == 200
@@ -977,7 +952,7 @@ test "a later lesson that would be short comes before earlier ones that wouldn't
       expect publish(id).status() == 200
     }
 
-    last = add_published(add_kit(kit(0, 2, oxygen: 1)), [(h2o, 1)])
+    last = add_published(add_kit(kit(0, 2, oxygen: 1)), [entry(h2o)])
     expect edit_card(admin(), h2o, doubled(h2o)).text_at("error")
       == "published lesson {last} would need 1 more oxygen than its kit contains"
   })
@@ -1016,9 +991,9 @@ const steam = 3
 
 fn reactants() -> List<Text> { [entry(hydrogen_gas, 1, copies: 2), entry(oxygen_gas, 1)] }
 
-// This leaves out `reactions`.
-fn burning_hydrogen(waters: Int = 2) -> Text {
-  staged(reactants() + [entry(steam, 2, copies: waters)])
+// This leaves out `reactions`, unless it's given them.
+fn burning_hydrogen(waters: Int = 2, reactions: Str? = none) -> Text {
+  lesson(student_kit, reactants() + [entry(steam, 2, copies: waters)], reactions)
 }
 
 // The scene starts with that as lesson 1, which is published, and has a reaction in stage 2.
@@ -1029,7 +1004,7 @@ fn with_burning_hydrogen(scene: fn()) {
     }
 
     _ = add_kit(`{"name":"A kit","pieces":{"hydrogen":9,"oxygen":9,"sulfur":9}}`)
-    _ = post_lesson(with_reactions(burning_hydrogen(), "[2]"))
+    _ = post_lesson(burning_hydrogen(reactions: "[2]"))
     expect publish(1).status() == 200
     scene()
   })
@@ -1048,17 +1023,17 @@ test "a save that leaves out reactions keeps them, and they still hold its cards
 
 test "the reactions that a save keeps are checked as if it had sent them" {
   with_burning_hydrogen(() => {
-    before = saved_rows()
+    (before, one_stage) = (saved_rows(), lesson(student_kit, reactants()))
     expect is_refused(admin().put("/lessons/1", burning_hydrogen(waters: 1)), 409, "unbalanced")
-    expect is_refused(admin().put("/lessons/1", staged(reactants())), 422, "bad_stages")
+    expect is_refused(admin().put("/lessons/1", one_stage), 422, "bad_stages")
     expect saved_rows() == before
 
     // Stages come before the kit, and a lesson that doesn't exist has no reactions to check.
-    expect is_refused(admin().put("/lessons/1", staged(reactants(), kit_id: 9)), 422, "bad_stages")
-    expect admin().put("/lessons/2", staged(reactants())).status() == 404
+    expect is_refused(admin().put("/lessons/1", lesson(9, reactants())), 422, "bad_stages")
+    expect admin().put("/lessons/2", one_stage).status() == 404
 
     expect admin().post("/lessons/1/withdraw", "").status() == 200
-    expect is_refused(admin().put("/lessons/1", staged(reactants())), 422, "bad_stages")
+    expect is_refused(admin().put("/lessons/1", one_stage), 422, "bad_stages")
     draft = admin().put("/lessons/1", burning_hydrogen(waters: 1))
     expect draft.status() == 200 and draft.json_at("reactions") == "[2]"
     expect draft.json_at("stages.1.unbalanced") == `{"H":-2,"O":-1}`
@@ -1068,9 +1043,9 @@ test "the reactions that a save keeps are checked as if it had sent them" {
 test "an empty list clears a lesson's reactions, a null is refused, and a new lesson has none" {
   with_burning_hydrogen(() => {
     expect post_lesson(burning_hydrogen()).json_at("reactions") == "[]"
-    expect admin().put("/lessons/1", with_reactions(burning_hydrogen(), "null")).status() == 400
+    expect admin().put("/lessons/1", burning_hydrogen(reactions: "null")).status() == 400
 
-    cleared = admin().put("/lessons/1", with_reactions(burning_hydrogen(), "[]"))
+    cleared = admin().put("/lessons/1", burning_hydrogen(reactions: "[]"))
     expect cleared.status() == 200 and cleared.json_at("reactions") == "[]"
     expect cleared.json_at("is_published") == "true" and redraw_steam_as_h2s().status() == 200
   })
@@ -1080,12 +1055,12 @@ test "a save that leaves out reactions never undoes those that another author se
   with_burning_hydrogen(() => {
     (ann, bo) = (add_account("ann", "author"), add_account("bo", "author"))
     (before, sent) = each(("[2]", "[]"), ("[]", "[2]"))
-    expect ann.put("/lessons/1", with_reactions(burning_hydrogen(), before)).status() == 200
+    expect ann.put("/lessons/1", burning_hydrogen(reactions: before)).status() == 200
 
     replies = simulate(only: [], () => tasks.map_index(2, i => if i == 0 {
       ann.put("/lessons/1", burning_hydrogen())
     } else {
-      bo.put("/lessons/1", with_reactions(burning_hydrogen(), sent))
+      bo.put("/lessons/1", burning_hydrogen(reactions: sent))
     }))
 
     expect replies.all(reply => reply.status() == 200)
@@ -1163,7 +1138,7 @@ test "a commit's checks read each entry a few times, however often lessons repea
     // Postgres plans its checks by what else is stored, and by what it had when it last looked.
     (others, looks_at) = ([0, 30, 300][rng.below(3)], rng.below(3))
     for _ in 0..others {
-      _ = add_published(stock, [(add_card(admin(), carbon_row(1)), 1)])
+      _ = add_published(stock, [entry(add_card(admin(), carbon_row(1)))])
     }
 
     if looks_at == 1 { expect commits(["analyze"]) }
@@ -1175,7 +1150,7 @@ test "a commit's checks read each entry a few times, however often lessons repea
     entries = List.filled_by(stages, at => entry(cards[at % cards.size], at + 1))
     reactions = List.filled_by(rng.below(2) * (stages - 1), at => at + 2)
     for _ in 0..lessons {
-      body = with_reactions(staged(entries, stock), json.encode(reactions))
+      body = lesson(stock, entries, reactions: json.encode(reactions))
       expect publish(post_lesson(body).int_at("id")).status() == 200
     }
 
@@ -1212,7 +1187,7 @@ const burning_lesson = 1
 const alkanes_lesson = 2
 
 fn methane_around(card: Int) -> Text {
-  staged([entry(methane_card, 1), entry(card, 2), entry(methane_card, 3, copies: 3)])
+  lesson(student_kit, [entry(methane_card, 1), entry(card, 2), entry(methane_card, 3, copies: 3)])
 }
 
 // The scene is given an author and a teacher.
@@ -1232,7 +1207,7 @@ fn with_two_lessons(scene: fn(TestClient, TestClient)) {
     _ = add_kit(kit(12, 20, oxygen: 6))
     reactants = [entry(methane_card, 1), entry(oxygen_card, 1, copies: 2)]
     products = [entry(dioxide_card, 2), entry(water_card, 2, copies: 2)]
-    for body in [staged(reactants[..] + products), methane_around(ethane_card)] {
+    for body in [lesson(student_kit, reactants[..] + products), methane_around(ethane_card)] {
       expect publish(post_lesson(body).int_at("id")).status() == 200
     }
 
@@ -1307,7 +1282,7 @@ test "a card that was only copied isn't used by the new card's lessons" {
     expect added.int_at("lesson_count") == 0
 
     methanol = added.int_at("id")
-    _ = add_published(student_kit, [(methanol, 1)])
+    _ = add_published(student_kit, [entry(methanol)])
     expect [methanol, methane_card, water_card].map(card => count_of(ann, card)) == [1, 2, 1]
 
     renamed = ann.patch("/cards/{methane_card}", `{"revision":1,"name":"Marsh gas"}`)
@@ -1317,7 +1292,7 @@ test "a card that was only copied isn't used by the new card's lessons" {
 
 test "a draft is a use of its cards, but only to authors" {
   with_two_lessons((ann, tom) => {
-    draft = ann.post("/lessons", staged([entry(propane_card, 1)])).int_at("id")
+    draft = ann.post("/lessons", lesson(student_kit, [entry(propane_card, 1)])).int_at("id")
     expect lessons_of(ann, propane_card) == [draft] and count_of(ann, propane_card) == 1
     expect ann.patch("/cards/{propane_card}", `{"revision":1}`).int_at("lesson_count") == 1
     expect lessons_of(tom, propane_card).is_empty() and count_of(tom, propane_card) == 0
@@ -1335,8 +1310,8 @@ test "the lists of where cards are used come in full pages" {
   with_two_lessons((ann, tom) => {
     var with_water: List<Int> = [burning_lesson]
     for _ in 0..150 {
-      with_water.push(add_published(student_kit, [(water_card, 1)]))
-      _ = add_published(student_kit, [(ethane_card, 1)])
+      with_water.push(add_published(student_kit, [entry(water_card)]))
+      _ = add_published(student_kit, [entry(ethane_card)])
     }
 
     for client in [ann, tom] {
@@ -1372,7 +1347,8 @@ fn ids_on_all_pages(client: TestClient, path: Str) -> List<Int> {
 
 // Adds, replaces, publishes, withdraws or deletes a lesson.
 fn change_a_lesson(author: TestClient, edit rng: random.Rng, cards: [Int]) -> Reply {
-  body = staged(List.filled_by(1 + rng.below(3), at => entry(cards[rng.below(cards.size)], at + 1)))
+  entries = List.filled_by(1 + rng.below(3), at => entry(cards[rng.below(cards.size)], at + 1))
+  body = lesson(student_kit, entries)
   lessons = listed_ids(author.get("/lessons"))
   id = rng.choice(lessons) else return author.post("/lessons", body)
   match rng.below(8) {
@@ -1608,9 +1584,8 @@ fn Catalog.random_lesson(self, edit rng: random.Rng) -> ModelLesson {
   ModelLesson { kit: 1 + rng.below(3), cards, reactions }
 }
 
-// This leaves out `reactions`.
-fn ModelLesson.body(self) -> Text {
-  staged(@cards.map(each => entry(each.card, each.stage, each.until, each.copies)), @kit)
+fn ModelLesson.entries(self) -> List<Text> {
+  @cards.map(each => entry(each.card, each.stage, each.until, each.copies))
 }
 
 // Sends the server one change, and makes it in the model whether or not that's allowed.
@@ -1633,12 +1608,13 @@ fn Catalog.change_at_random(edit self, edit rng: random.Rng, id: Int) -> Reply {
       }
 
       @lessons[id - 1] = changed
-      admin().put("/lessons/{id}", with_reactions(changed.body(), json.encode(changed.reactions)))
+      body = lesson(changed.kit, changed.entries(), reactions: json.encode(changed.reactions))
+      admin().put("/lessons/{id}", body)
     }
     4 => {
       // This save has new cards or the same ones, and says nothing of reactions.
       if rng.below(3) > 0 { @lessons[id - 1].cards = @random_lesson(edit rng).cards }
-      admin().put("/lessons/{id}", @lessons[id - 1].body())
+      admin().put("/lessons/{id}", lesson(@lessons[id - 1].kit, @lessons[id - 1].entries()))
     }
     5 => {
       @lessons[id - 1].is_published = false
@@ -1658,7 +1634,7 @@ test "an edit is refused, and a kit can build a lesson, exactly when the model s
     for id in 1..=3 {
       (piece, stock) = (model_pieces[id - 1], box_with(() => 6))
       _ = (add_card(admin(), row_of(piece, id)), add_kit(kit_of(stock)))
-      _ = admin().post("/lessons", lesson(id, [(id, 1)]))
+      _ = post_lesson(lesson(id, [entry(id)]))
       model.cards.push(ModelCard { piece, size: id })
       model.kits.push(stock)
       model.lessons.push(ModelLesson { kit: id, cards: [ModelEntry { card: id, copies: 1 }] })
@@ -1699,14 +1675,13 @@ test "an edit is refused, and a kit can build a lesson, exactly when the model s
 
 // Two reactions, which each take a model apart and build it again.
 fn rebuilt(card: Int) -> Text {
-  entries = [entry(card, 1, until: 1), entry(card, 2), entry(card, 3)]
-  with_reactions(staged(entries, kit_id: 1), "[2,3]")
+  lesson(1, [entry(card, 1, until: 1), entry(card, 2), entry(card, 3)], reactions: "[2,3]")
 }
 
 // Makes the maker's cards, kits and lessons, which all teachers share.
 fn stock_catalog() {
   (card, kit_id) = (add_card(admin(), methane), add_kit(kit(2, 6)))
-  for _ in 0..2 { _ = add_published(kit_id, [(card, 1)]) }
+  for _ in 0..2 { _ = add_published(kit_id, [entry(card)]) }
   _ = add_card(admin(), doubled(card))
   _ = edit_card(admin(), card, doubled(card))
   _ = add_card(admin(), cut(card, 1, 5, revision: 2))
@@ -1734,8 +1709,8 @@ fn set_up_teacher(name: Str) -> Customer {
 
   _ = author.put("/kits/{author.post("/kits", kit(1, 4)).int_at("id")}", kit(2, 6))
   _ = author.delete("/cards/{spare}")
-  draft = author.post("/lessons", lesson(1, [(card, 1)])).int_at("id")
-  _ = author.put("/lessons/{draft}", lesson(1, [(card, 1), (1, 1)], title: "Not announced yet"))
+  draft = author.post("/lessons", lesson(1, [entry(card)])).int_at("id")
+  _ = author.put("/lessons/{draft}", lesson(1, [entry(card), entry(1)], title: "Not announced yet"))
 
   reaction = author.post("/lessons", rebuilt(card)).int_at("id")
   _ = author.put("/lessons/{reaction}", rebuilt(2))
@@ -1802,7 +1777,7 @@ test "deleting a card changes and shows nothing else, and a teacher can't do it"
     (ann, tom) = (add_account("ann", "author"), add_account("tom", "teacher"))
     _ = tom.post("/my-kits", kit(1, 4))
     in_draft = add_card(ann, water)
-    _ = ann.post("/lessons", lesson(1, [(in_draft, 1)]))
+    _ = ann.post("/lessons", lesson(1, [entry(in_draft)]))
     before = saved_rows()
     spare = add_card(ann, methane)
 
@@ -1855,13 +1830,16 @@ test "a teacher can't tell a draft or a withdrawn lesson from a deleted one" {
   two_worlds.run(with_catalog, worlds => {
     (ann, tom) = (add_account("ann", "author"), add_account("tom", "teacher"))
     own = tom.post("/my-kits", kit(2, 6)).int_at("id")
-    (draft, withdrawn) = (ann.post("/lessons", lesson(1, [(2, 1)])), add_published(1, [(1, 1)]))
+    (draft, withdrawn) = (ann.post("/lessons", lesson(1, [entry(2)])), add_published(1, [entry(1)]))
     _ = worlds.secretly_either(
       owner: ann,
       outsiders: [tom, anonymous()],
       () => {
         _ = ann.post("/lessons/{withdrawn}/withdraw", "")
-        ann.put("/lessons/{draft.int_at("id")}", lesson(1, [(1, 9), (3, 1)], title: "Next term"))
+        ann.put(
+          "/lessons/{draft.int_at("id")}",
+          lesson(1, [entry(1, copies: 9), entry(3)], title: "Next term"),
+        )
       },
       () => {
         _ = ann.delete("/lessons/{withdrawn}")
@@ -1869,7 +1847,7 @@ test "a teacher can't tell a draft or a withdrawn lesson from a deleted one" {
       },
     )
 
-    _ = add_published(1, [(1, 1)])
+    _ = add_published(1, [entry(1)])
     _ = tom.put("/my-kits/{own}", kit(9, 99))
     _ = tom.put("/kits/1", kit(0, 0))
     for limit in 1..=3 {

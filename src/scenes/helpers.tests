@@ -116,6 +116,36 @@ pub fn kit(carbon: Int, hydrogen: Int, oxygen: Int = 0, name: Str = "A kit") -> 
 
 pub fn add_kit(body: Str) -> Int { admin().post("/kits", body).int_at("id") }
 
+// ## Lessons
+
+// A `stage` or an `until` that's none is left out.
+pub fn entry(card: Int, stage: Int? = none, until: Int? = none, copies: Int = 1) -> Text {
+  var fields = json.object().put("card", card).put("copies", copies)
+  if stage is some(first) { fields = fields.put("stage", first) }
+  if until is some(last) { fields = fields.put("until", last) }
+  fields.finish()
+}
+
+// `reactions` is any JSON, so that a test can send the wrong kind. It's left out if it's none.
+pub fn lesson(
+  kit_id: Int,
+  entries: [Text],
+  reactions: Str? = none,
+  title: Str = "A lesson",
+) -> Text {
+  var fields = json.object().put("title", title).put("kit", kit_id).raw_list("cards", entries)
+  if reactions is some(stages) { fields = fields.raw("reactions", stages) }
+  fields.finish()
+}
+
+pub fn post_lesson(body: Str) -> Reply { admin().post("/lessons", body) }
+
+pub fn publish(id: Int) -> Reply { admin().post("/lessons/{id}/publish", "") }
+
+pub fn add_published(kit_id: Int, entries: [Text]) -> Int {
+  publish(post_lesson(lesson(kit_id, entries)).int_at("id")).int_at("id")
+}
+
 // ## Where cards are used
 
 pub fn lessons_of(client: TestClient, card: Int) -> List<Int> {
