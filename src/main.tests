@@ -12,6 +12,7 @@ import server/scenarios { Reply, TestClient, anonymous, kill, set_peer, start, w
 import server/test_db
 import server/two_worlds
 import ./pieces { Piece }
+import ./scenes/classroom { c2h6, c3h8, c4h10, ch4, co2, h2, h2o, o2, student_kit, with_classroom }
 import ./scenes/helpers {
   Seed, add_account, add_card, add_kit, add_published, admin, admin_token, atom_of, carbon_row,
   commits, count_of, cut, doubled, edit_card, entry, is_refused, join, kit, lesson, lesson_counts,
@@ -25,7 +26,7 @@ with scenarios
 with Keys, KeyChecks =
   FakeKeys.with_keys([("DATABASE_URL", "".bytes), ("ADMIN_TOKEN", admin_token.bytes)])
 
-fn with_server(scene: fn()) { test_db.run(main, database.Migrations.steps, scene) }
+pub fn with_server(scene: fn()) { test_db.run(main, database.Migrations.steps, scene) }
 
 // The migrations that the first release had. The server runs the rest as it starts.
 fn first_release() -> List<db.Step> { copy database.Migrations.steps[..10] }
@@ -653,32 +654,6 @@ test "while the database is down, a teacher isn't told that their token or kit i
 
 // ## Stages
 
-// These are the ids that `with_classroom` gives its cards and its kit.
-const ch4 = 1
-const c2h6 = 2
-const c3h8 = 3
-const c4h10 = 4
-const o2 = 5
-const co2 = 6
-const h2o = 7
-const student_kit = 1
-
-fn with_classroom(scene: fn()) {
-  with_server(() => {
-    _ = add_card(admin(), methane)
-    for shorter in [ch4, c2h6, c3h8] {
-      _ = add_card(admin(), join(atom_of(ch4, 1), atom_of(shorter, 1)))
-    }
-
-    for recipe in [oxide("oxygen", 1), oxide("carbon", 2), copy water] {
-      _ = add_card(admin(), recipe)
-    }
-
-    _ = add_kit(kit(12, 20, oxygen: 6, name: "Student"))
-    scene()
-  })
-}
-
 test "entries keep their order, and stand for just their own stage unless they say otherwise" {
   with_classroom(() => {
     entries = [entry(co2, 2, copies: 3), `{"card":1,"until":2}`, `{"card":7}`]
@@ -984,46 +959,40 @@ test "two authors at once can't unbalance a reaction with changes that are each 
 
 // ## Saving a lesson without its reactions
 
-// These are the ids that `with_burning_hydrogen` gives its cards.
-const hydrogen_gas = 1
-const oxygen_gas = 2
-const steam = 3
+// This is the id of the kit that `with_burning_hydrogen` adds. It has enough sulfur for H2S.
+const sulfur_kit = 2
 
-fn reactants() -> List<Text> { [entry(hydrogen_gas, 1, copies: 2), entry(oxygen_gas, 1)] }
+fn reactants() -> List<Text> { [entry(h2, 1, copies: 2), entry(o2, 1)] }
 
 // This leaves out `reactions`, unless it's given them.
 fn burning_hydrogen(waters: Int = 2, reactions: Str? = none) -> Text {
-  lesson(student_kit, reactants() + [entry(steam, 2, copies: waters)], reactions)
+  lesson(sulfur_kit, reactants() + [entry(h2o, 2, copies: waters)], reactions)
 }
 
 // The scene starts with that as lesson 1, which is published, and has a reaction in stage 2.
 fn with_burning_hydrogen(scene: fn()) {
-  with_server(() => {
-    for recipe in [row_of(:hydrogen, 2), oxide("oxygen", 1), copy water] {
-      _ = add_card(admin(), recipe)
-    }
-
-    _ = add_kit(`{"name":"A kit","pieces":{"hydrogen":9,"oxygen":9,"sulfur":9}}`)
+  with_classroom(() => {
+    expect add_kit(`{"name":"A kit","pieces":{"hydrogen":9,"oxygen":9,"sulfur":9}}`) == sulfur_kit
     _ = post_lesson(burning_hydrogen(reactions: "[2]"))
     expect publish(1).status() == 200
     scene()
   })
 }
 
-fn redraw_steam_as_h2s() -> Reply { edit_card(admin(), steam, water.replace("oxygen", "sulfur")) }
+fn redraw_water_as_h2s() -> Reply { edit_card(admin(), h2o, water.replace("oxygen", "sulfur")) }
 
 test "a save that leaves out reactions keeps them, and they still hold its cards" {
   with_burning_hydrogen(() => {
     saved = admin().put("/lessons/1", burning_hydrogen().replace("A lesson", "Squeaky pop"))
     expect saved.status() == 200 and saved.text_at("title") == "Squeaky pop"
     expect saved.json_at("reactions") == "[2]" and saved.json_at("is_published") == "true"
-    expect is_refused(redraw_steam_as_h2s(), 409, "unbalanced")
+    expect is_refused(redraw_water_as_h2s(), 409, "unbalanced")
   })
 }
 
 test "the reactions that a save keeps are checked as if it had sent them" {
   with_burning_hydrogen(() => {
-    (before, one_stage) = (saved_rows(), lesson(student_kit, reactants()))
+    (before, one_stage) = (saved_rows(), lesson(sulfur_kit, reactants()))
     expect is_refused(admin().put("/lessons/1", burning_hydrogen(waters: 1)), 409, "unbalanced")
     expect is_refused(admin().put("/lessons/1", one_stage), 422, "bad_stages")
     expect saved_rows() == before
@@ -1047,7 +1016,7 @@ test "an empty list clears a lesson's reactions, a null is refused, and a new le
 
     cleared = admin().put("/lessons/1", burning_hydrogen(reactions: "[]"))
     expect cleared.status() == 200 and cleared.json_at("reactions") == "[]"
-    expect cleared.json_at("is_published") == "true" and redraw_steam_as_h2s().status() == 200
+    expect cleared.json_at("is_published") == "true" and redraw_water_as_h2s().status() == 200
   })
 }
 
@@ -1176,38 +1145,23 @@ test "a commit's checks read each entry a few times, however often lessons repea
 
 // ## Where a card is used
 
-// These are the ids that `with_two_lessons` gives its cards and its lessons.
-const methane_card = 1
-const oxygen_card = 2
-const dioxide_card = 3
-const water_card = 4
-const ethane_card = 5
-const propane_card = 6
+// These are the ids of the lessons that `with_two_lessons` publishes.
 const burning_lesson = 1
 const alkanes_lesson = 2
 
 fn methane_around(card: Int) -> Text {
-  lesson(student_kit, [entry(methane_card, 1), entry(card, 2), entry(methane_card, 3, copies: 3)])
+  lesson(student_kit, [entry(ch4, 1), entry(card, 2), entry(ch4, 3, copies: 3)])
 }
 
-// The scene is given an author and a teacher.
+// The scene is given an author and a teacher. Propane is the only card that no lesson uses, and the
+// cards are listed in the order ch4, c2h6, c3h8, o2, co2, h2o.
 fn with_two_lessons(scene: fn(TestClient, TestClient)) {
-  with_server(() => {
-    for recipe in [
-      copy methane,
-      oxide("oxygen", 1),
-      oxide("carbon", 2),
-      copy water,
-      doubled(methane_card),
-      join(atom_of(methane_card, 1), atom_of(ethane_card, 1)),
-    ] {
-      _ = add_card(admin(), recipe)
-    }
+  with_classroom(() => {
+    for card in [c4h10, h2] { expect admin().delete("/cards/{card}").status() == 204 }
 
-    _ = add_kit(kit(12, 20, oxygen: 6))
-    reactants = [entry(methane_card, 1), entry(oxygen_card, 1, copies: 2)]
-    products = [entry(dioxide_card, 2), entry(water_card, 2, copies: 2)]
-    for body in [lesson(student_kit, reactants[..] + products), methane_around(ethane_card)] {
+    reactants = [entry(ch4, 1), entry(o2, 1, copies: 2)]
+    products = [entry(co2, 2), entry(h2o, 2, copies: 2)]
+    for body in [lesson(student_kit, reactants[..] + products), methane_around(c2h6)] {
       expect publish(post_lesson(body).int_at("id")).status() == 200
     }
 
@@ -1218,10 +1172,10 @@ fn with_two_lessons(scene: fn(TestClient, TestClient)) {
 test "a card's lessons are listed once each, oldest first, and in the usual form" {
   with_two_lessons((ann, tom) => {
     for client in [ann, tom] {
-      expect lessons_of(client, methane_card) == [burning_lesson, alkanes_lesson]
-      expect lessons_of(client, water_card) == [burning_lesson]
-      expect lessons_of(client, propane_card).is_empty()
-      expect client.get("/lessons?card={methane_card}").body == client.get("/lessons").body
+      expect lessons_of(client, ch4) == [burning_lesson, alkanes_lesson]
+      expect lessons_of(client, h2o) == [burning_lesson]
+      expect lessons_of(client, c3h8).is_empty()
+      expect client.get("/lessons?card={ch4}").body == client.get("/lessons").body
     }
   })
 }
@@ -1241,7 +1195,7 @@ test "a card counts each lesson once, however many entries, copies or stages hav
   with_two_lessons((ann, tom) => {
     for client in [ann, tom] {
       page = client.get("/cards")
-      expect lesson_counts(page) == [2, 1, 1, 1, 1, 0] and count_of(client, methane_card) == 2
+      expect lesson_counts(page) == [2, 1, 0, 1, 1, 1] and count_of(client, ch4) == 2
       expect page.json_at("items.0")
         == `{"id":1,"name":"A card","revision":1,"pieces":{"carbon":1,"hydrogen":4},"lesson_count":2}`
     }
@@ -1251,10 +1205,10 @@ test "a card counts each lesson once, however many entries, copies or stages hav
 test "unused=true keeps the cards that no lesson uses, false keeps all, and no other word will do" {
   with_two_lessons((ann, tom) => {
     for client in [ann, tom] {
-      expect unused_cards(client) == [propane_card]
+      expect unused_cards(client) == [c3h8]
       all = client.get("/cards?unused=false")
       expect all.int_at("items.size") == 6 and all.body == client.get("/cards").body
-      expect client.get("/cards?unused=true").json_at("items.0") == all.json_at("items.5")
+      expect client.get("/cards?unused=true").json_at("items.0") == all.json_at("items.2")
     }
 
     words: List<Text> = ["maybe", "1", "0", "on", "off", "yes", "no", "TRUE", "False", ""]
@@ -1264,44 +1218,42 @@ test "unused=true keeps the cards that no lesson uses, false keeps all, and no o
 
 test "the counts follow a lesson's edit at once, and the cards keep their revisions" {
   with_two_lessons((ann, _) => {
-    expect ann.put("/lessons/{alkanes_lesson}", methane_around(propane_card)).status() == 200
-    expect count_of(ann, ethane_card) == 0 and count_of(ann, propane_card) == 1
-    expect unused_cards(ann) == [ethane_card]
-    for card in [ethane_card, propane_card] {
-      expect ann.get("/cards/{card}").int_at("revision") == 1
-    }
+    expect ann.put("/lessons/{alkanes_lesson}", methane_around(c3h8)).status() == 200
+    expect count_of(ann, c2h6) == 0 and count_of(ann, c3h8) == 1
+    expect unused_cards(ann) == [c2h6]
+    for card in [c2h6, c3h8] { expect ann.get("/cards/{card}").int_at("revision") == 1 }
 
-    expect ann.delete("/cards/{ethane_card}").status() == 204
-    expect is_refused(ann.delete("/cards/{propane_card}"), 409, "in_use")
+    expect ann.delete("/cards/{c2h6}").status() == 204
+    expect is_refused(ann.delete("/cards/{c3h8}"), 409, "in_use")
   })
 }
 
 test "a card that was only copied isn't used by the new card's lessons" {
   with_two_lessons((ann, _) => {
-    added = post_card(ann, join(atom_of(methane_card, 1), atom_of(water_card, 1)), "Methanol")
+    added = post_card(ann, join(atom_of(ch4, 1), atom_of(h2o, 1)), "Methanol")
     expect added.int_at("lesson_count") == 0
 
     methanol = added.int_at("id")
     _ = add_published(student_kit, [entry(methanol)])
-    expect [methanol, methane_card, water_card].map(card => count_of(ann, card)) == [1, 2, 1]
+    expect [methanol, ch4, h2o].map(card => count_of(ann, card)) == [1, 2, 1]
 
-    renamed = ann.patch("/cards/{methane_card}", `{"revision":1,"name":"Marsh gas"}`)
+    renamed = ann.patch("/cards/{ch4}", `{"revision":1,"name":"Marsh gas"}`)
     expect renamed.int_at("lesson_count") == 2
   })
 }
 
 test "a draft is a use of its cards, but only to authors" {
   with_two_lessons((ann, tom) => {
-    draft = ann.post("/lessons", lesson(student_kit, [entry(propane_card, 1)])).int_at("id")
-    expect lessons_of(ann, propane_card) == [draft] and count_of(ann, propane_card) == 1
-    expect ann.patch("/cards/{propane_card}", `{"revision":1}`).int_at("lesson_count") == 1
-    expect lessons_of(tom, propane_card).is_empty() and count_of(tom, propane_card) == 0
-    expect unused_cards(ann).is_empty() and unused_cards(tom) == [propane_card]
-    expect is_refused(ann.delete("/cards/{propane_card}"), 409, "in_use")
+    draft = ann.post("/lessons", lesson(student_kit, [entry(c3h8, 1)])).int_at("id")
+    expect lessons_of(ann, c3h8) == [draft] and count_of(ann, c3h8) == 1
+    expect ann.patch("/cards/{c3h8}", `{"revision":1}`).int_at("lesson_count") == 1
+    expect lessons_of(tom, c3h8).is_empty() and count_of(tom, c3h8) == 0
+    expect unused_cards(ann).is_empty() and unused_cards(tom) == [c3h8]
+    expect is_refused(ann.delete("/cards/{c3h8}"), 409, "in_use")
 
     expect ann.delete("/lessons/{draft}").status() == 204
-    expect lessons_of(ann, propane_card).is_empty() and count_of(ann, propane_card) == 0
-    expect ann.delete("/cards/{propane_card}").status() == 204
+    expect lessons_of(ann, c3h8).is_empty() and count_of(ann, c3h8) == 0
+    expect ann.delete("/cards/{c3h8}").status() == 204
   })
 }
 
@@ -1310,22 +1262,22 @@ test "the lists of where cards are used come in full pages" {
   with_two_lessons((ann, tom) => {
     var with_water: List<Int> = [burning_lesson]
     for _ in 0..150 {
-      with_water.push(add_published(student_kit, [entry(water_card)]))
-      _ = add_published(student_kit, [entry(ethane_card)])
+      with_water.push(add_published(student_kit, [entry(h2o)]))
+      _ = add_published(student_kit, [entry(c2h6)])
     }
 
     for client in [ann, tom] {
-      first = client.get("/lessons?card={water_card}")
-      rest = client.get("/lessons?card={water_card}&after={first.text_at("next")}")
+      first = client.get("/lessons?card={h2o}")
+      rest = client.get("/lessons?card={h2o}&after={first.text_at("next")}")
       expect listed_ids(first) == with_water[..100] and listed_ids(rest) == with_water[100..]
-      expect is_last_page(rest) and count_of(client, water_card) == 151
+      expect is_last_page(rest) and count_of(client, h2o) == 151
     }
 
     drawn = List.filled_by(3, _ => add_card(ann, water))
     for client in [ann, tom] {
       first = client.get("/cards?unused=true&limit=2")
       rest = client.get("/cards?unused=true&limit=2&after={first.text_at("next")}")
-      expect listed_ids(first) == [propane_card, drawn[0]] and listed_ids(rest) == drawn[1..]
+      expect listed_ids(first) == [c3h8, drawn[0]] and listed_ids(rest) == drawn[1..]
       expect is_last_page(rest)
     }
   })
@@ -1391,14 +1343,14 @@ test "when a card is put in a lesson as it's deleted, one is refused, and no lis
   with_two_lessons((ann, _) => {
     bo = add_account("bo", "author")
     replies = simulate(only: [], () => tasks.map_index(3, i => match i {
-      0 => ann.put("/lessons/{alkanes_lesson}", methane_around(propane_card))
-      1 => bo.delete("/cards/{propane_card}")
+      0 => ann.put("/lessons/{alkanes_lesson}", methane_around(c3h8))
+      1 => bo.delete("/cards/{c3h8}")
       else => admin().get("/cards?unused=true")
     }))
 
     if replies[0].status() == 200 {
       expect is_refused(replies[1], 409, "in_use")
-      expect lesson_counts(bo.get("/cards")) == [2, 1, 1, 1, 0, 1]
+      expect lesson_counts(bo.get("/cards")) == [2, 0, 1, 1, 1, 1]
     } else {
       expect is_refused(replies[0], 422, "no_such_card") and replies[1].status() == 204
       expect lesson_counts(bo.get("/cards")) == [2, 1, 1, 1, 1]
@@ -1406,7 +1358,7 @@ test "when a card is put in a lesson as it's deleted, one is refused, and no lis
 
     // The list is the one from before the change that was saved, or the one from after it.
     listed = listed_ids(replies[2])
-    expect listed == [propane_card] or listed == unused_cards(bo)
+    expect listed == [c3h8] or listed == unused_cards(bo)
     expect lesson_counts(replies[2]).all(count => count == 0)
   })
 }
