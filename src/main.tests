@@ -28,8 +28,18 @@ with Keys, KeyChecks =
 
 pub fn with_server(scene: fn()) { test_db.run(main, database.Migrations.steps, scene) }
 
-// The migrations that the first release had. The server runs the rest as it starts.
-fn first_release() -> List<db.Step> { copy database.Migrations.steps[..10] }
+// A release is known by how many of the migrations it had.
+pub table Release | migrations: Size {
+  first           | 10
+  before_stages   | 15
+  before_card_use | 20
+  current         | database.Migrations.steps.size
+}
+
+// Starts on a database in which that release has saved these rows. The server upgrades it.
+pub fn with_rows_from(release: Release, rows: Sql, scene: fn()) {
+  test_db.run(main, database.Migrations.steps[..release.migrations], inserts: [rows], scene)
+}
 
 // ## Accounts
 
@@ -90,7 +100,7 @@ test "a token that an earlier release gave the first admin stops working, and ot
     with first as (update account set token_hash = sha256('the-first-admins') where id = 1)
     insert into account (name, role, token_hash) values ('ada', 'admin', sha256('another-admins'))
     """
-  test_db.run(main, first_release(), inserts: [old_tokens], () => {
+  with_rows_from(:first, old_tokens, () => {
     expect with_token("ada", "another-admins").get("/pieces").status() == 200
     expect with_token("old", "the-first-admins").get("/pieces").status() == 401
     expect not commits(["update account set token_hash = sha256('a-new-one') where id = 1"])
@@ -411,17 +421,13 @@ test "the database refuses a bad write that goes around the routes" {
   with_server(() => {
     _ = add_published(add_kit(kit(1, 4)), [entry(add_card(admin(), methane))])
     _ = add_card(admin(), water)
-    with db.Pool = db.new_pool(), db.Db = test_db.of_scene() {
-      db.transaction(tx => tx.execute("update kit set name = 'Renamed'"))
-      expect db.transaction(tx => tx.execute("update kit set pieces = pieces - 'carbon'")) fails _
-      expect db.transaction(tx => tx.execute("update lesson_card set copies = 2")) fails _
-      expect db.transaction(tx => tx.execute("update lesson_card set card_id = 2")) fails _
-      expect db.transaction(
-        tx => tx.execute("update atom set piece = 'iodine' where number = 2")
-      ) fails _
-      expect db.transaction(tx => tx.execute("insert into bond values (2, 1, 5, 1)")) fails _
-      expect db.transaction(tx => tx.execute("update atom set step = null")) fails _
-    }
+    expect commits(["update kit set name = 'Renamed'"])
+    expect not commits(["update kit set pieces = pieces - 'carbon'"])
+    expect not commits(["update lesson_card set copies = 2"])
+    expect not commits(["update lesson_card set card_id = 2"])
+    expect not commits(["update atom set piece = 'iodine' where number = 2"])
+    expect not commits(["insert into bond values (2, 1, 5, 1)"])
+    expect not commits(["update atom set step = null"])
   })
 }
 
@@ -447,28 +453,22 @@ test "the database refuses an overfull atom, an empty step, a gap or a lesson wi
 // Stores a card with one piece, and some hydrogens that are numbered on both sides of it.
 fn commits_hydride(piece: Str, hydrogens: Int) -> Bool {
   center = 1 + hydrogens / 2
-  with db.Pool = db.new_pool(), db.Db = test_db.of_scene() {
-    db.transaction(tx => {
-      tx.execute("delete from card")
-      tx.execute("insert into card (id, name, pieces) values (1, 'A card', jsonb_build_object())")
-      tx.execute("""
-        insert into atom select 1, n, case when n = {center} then {piece} else 'hydrogen' end, 1
-        from generate_series(1, {hydrogens + 1}::int) n
-        """)
-      tx.execute("""
-        insert into bond select 1, least(number, {center}), greatest(number, {center}), 1
-        from atom where number <> {center}
-        """)
-      tx.execute("""
-        update card set pieces = (select jsonb_object_agg(piece, count)
-          from (select piece, count(*) from atom group by piece) counts)
-        """)
-    }) catch _ {
-      return false
-    }
-  }
-
-  true
+  commits([
+    "delete from card",
+    "insert into card (id, name, pieces) values (1, 'A card', jsonb_build_object())",
+    """
+      insert into atom select 1, n, case when n = {center} then {piece} else 'hydrogen' end, 1
+      from generate_series(1, {hydrogens + 1}::int) n
+      """,
+    """
+      insert into bond select 1, least(number, {center}), greatest(number, {center}), 1
+      from atom where number <> {center}
+      """,
+    """
+      update card set pieces = (select jsonb_object_agg(piece, count)
+        from (select piece, count(*) from atom group by piece) counts)
+      """,
+  ])
 }
 
 test "the database gives each piece the sockets that the catalog does" {
@@ -482,20 +482,34 @@ test "the database gives each piece the sockets that the catalog does" {
   })
 }
 
+// Lesson 1 is published and builds three O2, which take its whole kit. Lesson 2 is a draft of four.
+const old_oxygen_lessons: Sql = """
+  with card as (insert into card values (1, 'Oxygen', 1, jsonb_build_object('oxygen', 2))),
+    atom as (insert into atom values (1, 1, 'oxygen', 2), (1, 2, 'oxygen', 1)),
+    bond as (insert into bond values (1, 1, 2, 2)),
+    kit as (insert into kit values (1, 'A kit', jsonb_build_object('oxygen', 6))),
+    lesson as (insert into lesson values (1, 'Air', 1, true), (2, 'More air', 1, false))
+  insert into lesson_card values (1, 0, 1, 1), (1, 1, 1, 2), (2, 0, 1, 2), (2, 1, 1, 2)
+  """
+
 test "the database adds those rules to the first release's cards and lessons" {
-  old_rows: Sql = """
-    with card as (insert into card values (1, 'Oxygen', 1, jsonb_build_object('oxygen', 2))),
-      atom as (insert into atom values (1, 1, 'oxygen', 2), (1, 2, 'oxygen', 1)),
-      bond as (insert into bond values (1, 1, 2, 2)),
-      kit as (insert into kit values (1, 'A kit', jsonb_build_object('oxygen', 2))),
-      lesson as (insert into lesson values (1, 'Air', 1, true))
-    insert into lesson_card values (1, 0, 1, 1)
-    """
-  test_db.run(main, first_release(), inserts: [old_rows], () => {
-    expect admin().get("/lessons/1").json_at("needs") == `{"oxygen":2}`
+  with_rows_from(:first, old_oxygen_lessons, () => {
+    expect admin().get("/lessons/1").json_at("needs") == `{"oxygen":6}`
     expect admin().get("/cards/1").json_at("molecule.steps") == "[[2],[1]]"
-    expect count_of(admin(), 1) == 1
+    expect count_of(admin(), 1) == 2
     expect not commits(["update bond set bond_order = 3"])
+  })
+}
+
+test "a lesson that was saved before stages has one" {
+  with_rows_from(:before_stages, old_oxygen_lessons, () => {
+    shown = admin().get("/lessons/1")
+    expect shown.json_at("cards")
+      == `[{"card":1,"copies":1,"stage":1,"until":1},{"card":1,"copies":2,"stage":1,"until":1}]`
+    expect shown.json_at("stages")
+      == `[{"stage":1,"take_apart":[],"build":[{"card":1,"copies":1},{"card":1,"copies":2}],"needs":{"oxygen":6},"unbalanced":{}}]`
+    expect shown.json_at("reactions") == "[]"
+    expect is_refused(publish(2), 409, "kit_too_small")
   })
 }
 
@@ -557,7 +571,7 @@ test "a teacher's kit is hidden from other teachers, authors and admins" {
 
 test "a teacher's kits are listed oldest first, and those from before random ids keep theirs" {
   old_kits: Sql = "insert into teacher_kit (owner_id, name, pieces) select 1, 'A kit', jsonb_build_object() from generate_series(1, 2)"
-  test_db.run(main, first_release(), inserts: [old_kits], () => {
+  with_rows_from(:first, old_kits, () => {
     var ids: List<Int> = [1, 2]
     for _ in 0..6 { ids.push(admin().post("/my-kits", kit(1, 4)).int_at("id")) }
 
@@ -569,7 +583,7 @@ test "a teacher's kits are listed oldest first, and those from before random ids
 
 test "two requests at once can't take an account past its quota of kits" {
   nearly_full: Sql = "insert into teacher_kit (owner_id, name, pieces) select 1, 'A kit', jsonb_build_object() from generate_series(1, 199)"
-  test_db.run(main, database.Migrations.steps, inserts: [nearly_full], () => {
+  with_rows_from(:current, nearly_full, () => {
     expect tasks.map_index(2, _ => admin().post("/my-kits", kit(1, 4)).status()).sorted()
       == [201, 409]
     expect add_account("tom", "teacher").post("/my-kits", kit(1, 4)).status() == 201
@@ -724,26 +738,6 @@ test "models that are built in turn use the same pieces" {
     expect at_once.json_at("reactions") == "[]"
     expect at_once.json_at("stages")
       == `[{"stage":1,"take_apart":[],"build":[{"card":1,"copies":1},{"card":2,"copies":1},{"card":3,"copies":1},{"card":4,"copies":1}],"needs":{"hydrogen":28,"carbon":10},"unbalanced":{}}]`
-    expect is_refused(publish(2), 409, "kit_too_small")
-  })
-}
-
-test "a lesson that was saved before stages has one" {
-  old_rows: Sql = """
-    with card as (insert into card values (1, 'Oxygen', 1, jsonb_build_object('oxygen', 2))),
-      atom as (insert into atom values (1, 1, 'oxygen', 2), (1, 2, 'oxygen', 1)),
-      bond as (insert into bond values (1, 1, 2, 2)),
-      kit as (insert into kit values (1, 'A kit', jsonb_build_object('oxygen', 6))),
-      lesson as (insert into lesson values (1, 'Air', 1, true), (2, 'More air', 1, false))
-    insert into lesson_card values (1, 0, 1, 1), (1, 1, 1, 2), (2, 0, 1, 2), (2, 1, 1, 2)
-    """
-  test_db.run(main, database.Migrations.steps[..15], inserts: [old_rows], () => {
-    shown = admin().get("/lessons/1")
-    expect shown.json_at("cards")
-      == `[{"card":1,"copies":1,"stage":1,"until":1},{"card":1,"copies":2,"stage":1,"until":1}]`
-    expect shown.json_at("stages")
-      == `[{"stage":1,"take_apart":[],"build":[{"card":1,"copies":1},{"card":1,"copies":2}],"needs":{"oxygen":6},"unbalanced":{}}]`
-    expect shown.json_at("reactions") == "[]"
     expect is_refused(publish(2), 409, "kit_too_small")
   })
 }
@@ -1060,7 +1054,7 @@ test "the database holds a card to every entry that lists it, in lessons from be
     insert into lesson_card
     values (1, 0, 1, 1, 1, 1), (1, 1, 1, 1, 1, 1), (1, 2, 2, 1, 2, 2), (1, 3, 2, 1, 2, 2)
     """
-  test_db.run(main, database.Migrations.steps[..20], inserts: [old_rows], () => {
+  with_rows_from(:before_card_use, old_rows, () => {
     expect uses_match_entries() and not commits(["delete from card_use where card_id = 1"])
 
     // Another program, or an earlier build, knows nothing of card_use.
