@@ -1,279 +1,25 @@
-// These tests run the real server beside an empty database, on a simulated network and clock.
+// These scenes are about the server as a whole. Those about one subject are in scenes/.
 import json
-import keys { FakeKeys }
 import random
 import sql
 import tasks
 import server/access_test { Customer }
-import server/db { Schema }
+import server/db
 import server/request_search
 import server/row
-import server/scenarios { Reply, TestClient, anonymous, kill, set_peer, start, wait }
+import server/scenarios { Reply, TestClient, anonymous, set_peer, wait }
 import server/test_db
 import server/two_worlds
 import ./pieces { Piece }
 import ./scenes/classroom { c2h6, c3h8, c4h10, ch4, co2, h2, h2o, o2, student_kit, with_classroom }
 import ./scenes/helpers {
-  Seed, add_account, add_card, add_kit, add_published, admin, admin_token, atom_of, carbon_row,
-  commits, count_of, cut, doubled, edit_card, entry, is_refused, join, kit, lesson, lesson_counts,
+  Seed, add_account, add_card, add_kit, add_published, admin, atom_of, carbon_row, commits,
+  count_of, cut, doubled, edit_card, entry, is_refused, join, kit, lesson, lesson_counts,
   lessons_of, listed_ids, methane, of_each_stage, oxide, post_card, post_lesson, publish, row_of,
-  saved_rows, unused_cards, uses_match_entries, water, with_key, with_token,
+  saved_rows, unused_cards, uses_match_entries, water, with_key,
 }
 
-with scenarios
-
-// The test database accepts any client, so its password is empty.
-with Keys, KeyChecks =
-  FakeKeys.with_keys([("DATABASE_URL", "".bytes), ("ADMIN_TOKEN", admin_token.bytes)])
-
-pub fn with_server(scene: fn()) { test_db.run(main, database.Migrations.steps, scene) }
-
-// A release is known by how many of the migrations it had.
-pub table Release | migrations: Size {
-  first           | 10
-  before_stages   | 15
-  before_card_use | 20
-  current         | database.Migrations.steps.size
-}
-
-// Starts on a database in which that release has saved these rows. The server upgrades it.
-pub fn with_rows_from(release: Release, rows: Sql, scene: fn()) {
-  test_db.run(main, database.Migrations.steps[..release.migrations], inserts: [rows], scene)
-}
-
-// ## Accounts
-
-test "an admin adds accounts, and a stranger can't" {
-  with_server(() => {
-    body = `{"name":"ann","role":"author"}`
-    expect admin().post("/accounts", body).int_at("id") == 2
-    expect admin().post("/accounts", `{"name":"bo","role":"pupil"}`).status() == 400
-    expect anonymous().post("/accounts", body).status() == 401
-  })
-}
-
-test "only an admin hands out tokens, and a new token ends the last one" {
-  with_server(() => {
-    ann = add_account("ann", "author")
-    expect ann.post("/accounts/2/token", "").status() == 403
-    expect ann.post("/accounts", `{"name":"bo","role":"admin"}`).status() == 403
-    expect admin().post("/accounts/3/token", "").status() == 404
-    expect admin().post("/accounts/2/token", "").status() == 201
-    expect ann.post("/accounts/2/token", "").status() == 401
-  })
-}
-
-test "every account has one token that works, and it's the last that it was given" {
-  with_server(() => {
-    // These are each account's tokens, oldest first, in the order of the accounts' ids.
-    var holders: List<List<TestClient>> = [[admin()]]
-    for role in Role.all { holders.push([add_account(role.name, role.name)]) }
-
-    for _ in 0..2 {
-      for at in 0..holders.size {
-        reply = admin().post("/accounts/{at + 1}/token", "")
-        if reply.status() == 201 {
-          holders[at].push(with_token("holder", reply.text_at("token")))
-        }
-
-        for tokens in holders {
-          expect tokens.map(client => client.get("/pieces").status())
-            == List.filled(tokens.size - 1, 401) + [200]
-        }
-      }
-    }
-
-    expect holders[1..].all(tokens => tokens.size == 3)
-  })
-}
-
-test "the first admin gets no second token, since it couldn't end ADMIN_TOKEN" {
-  with_server(() => {
-    for caller in [admin(), add_account("ada", "admin")] {
-      expect is_refused(caller.post("/accounts/1/token", ""), 409, "token_is_a_setting")
-    }
-  })
-}
-
-test "a token that an earlier release gave the first admin stops working, and others don't" {
-  old_tokens: Sql = """
-    with first as (update account set token_hash = sha256('the-first-admins') where id = 1)
-    insert into account (name, role, token_hash) values ('ada', 'admin', sha256('another-admins'))
-    """
-  with_rows_from(:first, old_tokens, () => {
-    expect with_token("ada", "another-admins").get("/pieces").status() == 200
-    expect with_token("old", "the-first-admins").get("/pieces").status() == 401
-    expect not commits(["update account set token_hash = sha256('a-new-one') where id = 1"])
-  })
-}
-
-// ## Pieces
-
-test "the catalog gives each piece's sockets" {
-  with_server(() => {
-    catalog = add_account("tom", "teacher").get("/pieces")
-    expect catalog.json_at("2") == `{"piece":"carbon","element":"C","sockets":4}`
-    expect anonymous().get("/pieces").status() == 401
-  })
-}
-
-// ## Cards
-
-test "an author draws a card, and a teacher reads it after a restart" {
-  with_server(() => {
-    (ann, tom) = (add_account("ann", "author"), add_account("tom", "teacher"))
-    added = post_card(ann, water, "Water")
-    expect added.status() == 201 and post_card(tom, water).status() == 403
-    kill()
-    start([])
-
-    card = tom.get("/cards/1")
-    expect card.body == added.body and card.text_at("name") == "Water"
-    expect card.json_at("pieces") == `{"oxygen":1,"hydrogen":2}`
-    expect card.json_at("molecule")
-      == `{"atoms":["oxygen","hydrogen","hydrogen"],"bonds":[{"from":1,"to":2,"order":1},{"from":1,"to":3,"order":1}],"steps":[[1],[2,3]]}`
-    expect card.text_at("instructions.1")
-      == "Step 2: Take hydrogen H2, hydrogen H3. Connect O1 to H2, O1 to H3."
-    expect tom.get("/cards").int_at("items.size") == 1 and tom.get("/cards/2").status() == 404
-  })
-}
-
-test "a drawing that breaks a rule is refused, and says why" {
-  with_server(() => {
-    for (part, flawed, code) in [
-      (`"oxygen"`, `"chlorine"`, "too_many_bonds"),
-      (`"to":2`, `"to":4`, "no_such_atom"),
-      (`"to":2`, `"to":1`, "bonded_to_itself"),
-      (`"to":2`, `"to":3`, "bonded_twice"),
-      (`{"from":1,"to":2},`, "", "not_connected"),
-      ("[2,3]", "[2]", "not_placed"),
-      ("[2,3]", "[1,2,3]", "placed_twice"),
-      ("[2,3]", "[2,3],[]", "empty_step"),
-    ] {
-      expect is_refused(post_card(admin(), water.replace(part, flawed)), 422, code)
-    }
-
-    expect post_card(admin(), water.replace("oxygen", "gold")).status() == 400
-    expect post_card(admin(), water.replace(`"to":2`, `"to":2,"order":0`)).status() == 400
-    expect post_card(admin(), water, name: " ").status() == 400
-    expect admin().get("/cards").int_at("items.size") == 0
-  })
-}
-
-// This runs many times, and loses a different reply inside `simulate` each time.
-test "a retry doesn't add a card twice, even if a reply is lost" {
-  with_server(() => {
-    client = with_key(admin(), "k")
-    _ = simulate(only: [:lost_reply], () => post_card(client, methane))
-    expect post_card(client, methane).int_at("molecule.atoms.size") == 5
-    expect admin().get("/cards").int_at("items.size") == 1
-  })
-}
-
-// ## Joins and cuts
-
-test "a join makes a new card, and leaves the two that it copies" {
-  with_server(() => {
-    (one, two) = (post_card(admin(), methane), post_card(admin(), water))
-    methanol = post_card(admin(), join(atom_of(1, 1), atom_of(2, 1)))
-    expect methanol.json_at("pieces") == `{"carbon":1,"oxygen":1,"hydrogen":4}`
-    expect methanol.json_at("molecule.steps") == "[[1],[2,3,4],[5],[6]]"
-
-    ethene = post_card(admin(), join(atom_of(1, 1), atom_of(1, 1), order: 2))
-    expect ethene.json_at("molecule.bonds.2") == `{"from":1,"to":4,"order":2}`
-    expect admin().get("/cards/1").body == one.body and admin().get("/cards/2").body == two.body
-  })
-}
-
-test "a join bonds each card at its own chosen atom" {
-  with_server(() => {
-    (one, two) = (add_card(admin(), carbon_row(3)), add_card(admin(), carbon_row(2)))
-    joined = post_card(admin(), join(atom_of(one, 2), atom_of(two, 1)))
-    expect joined.json_at("molecule.bonds").contains(`{"from":2,"to":4,"order":1}`)
-    expect joined.json_at("molecule.steps")
-      == "[[1,6,7,8],[2,9],[3,10,11,12],[4,13,14],[5,15,16,17]]"
-  })
-}
-
-test "a join that can't be made is refused" {
-  with_server(() => {
-    carbon = atom_of(add_card(admin(), methane), 1)
-    expect is_refused(post_card(admin(), join(carbon, atom_of(1, 2))), 422, "no_room")
-    expect is_refused(post_card(admin(), join(carbon, atom_of(1, 6))), 422, "no_such_atom")
-    expect is_refused(post_card(admin(), join(carbon, atom_of(2, 1))), 422, "no_such_card")
-    expect is_refused(
-      post_card(admin(), join(carbon, atom_of(1, 1, revision: 2))),
-      409,
-      "wrong_revision",
-    )
-    expect post_card(admin(), join(carbon, carbon, order: 4)).status() == 400
-    expect admin().get("/cards").int_at("items.size") == 1
-  })
-}
-
-test "a cut makes a new card, and leaves the one that it copies" {
-  with_server(() => {
-    recipe = join(atom_of(add_card(admin(), methane), 1), atom_of(add_card(admin(), water), 1))
-    methanol = post_card(admin(), recipe)
-    rest = post_card(admin(), cut(3, keep: 5, remove: 1))
-    expect rest.json_at("molecule.atoms") == `["oxygen","hydrogen","hydrogen"]`
-    expect rest.json_at("molecule.steps") == "[[1,3],[2]]"
-    expect admin().get("/cards/3").body == methanol.body
-  })
-}
-
-test "a cut that can't be made is refused" {
-  with_server(() => {
-    ring = add_card(
-      admin(),
-      `{"type":"draw","atoms":["carbon","carbon","oxygen"],"bonds":[{"from":1,"to":2},{"from":2,"to":3},{"from":3,"to":1}],"steps":[[1,2,3]]}`,
-    )
-    expect is_refused(post_card(admin(), cut(ring, 1, 2)), 422, "in_ring")
-    expect is_refused(post_card(admin(), cut(ring, 1, 4)), 422, "not_bonded")
-    expect is_refused(post_card(admin(), cut(ring, 1, 2, revision: 0)), 409, "wrong_revision")
-  })
-}
-
-// ## Editing a card
-
-test "a card is joined, cut and renamed in place, and its copies stay as they were" {
-  with_server(() => {
-    id = add_card(admin(), methane)
-    ethane = join(atom_of(id, 1), atom_of(id, 1))
-    made_from_it = post_card(admin(), ethane)
-    expect edit_card(admin(), id, ethane).json_at("pieces") == `{"carbon":2,"hydrogen":6}`
-    expect is_refused(edit_card(admin(), id, cut(id, 1, 5), revision: 2), 409, "wrong_revision")
-    expect edit_card(admin(), id, cut(id, 1, 5, revision: 2), revision: 2).status() == 200
-
-    renamed = admin().patch("/cards/{id}", `{"revision":3,"name":"Marsh gas"}`)
-    expect renamed.text_at("name") == "Marsh gas" and renamed.int_at("revision") == 4
-    expect renamed.json_at("pieces") == `{"carbon":1,"hydrogen":4}`
-    expect admin().delete("/cards/{id}").status() == 204
-    expect edit_card(admin(), id, water).status() == 404
-    expect admin().get("/cards/2").body == made_from_it.body
-  })
-}
-
-test "a retry doesn't join a card in place twice, even if a reply is lost" {
-  with_server(() => {
-    (id, client) = (add_card(admin(), methane), with_key(admin(), "k"))
-    _ = simulate(only: [:lost_reply], () => edit_card(client, id, doubled(id)))
-    retried = edit_card(client, id, doubled(id))
-    expect retried.int_at("revision") == 2 and retried.int_at("pieces.carbon") == 2
-    expect admin().get("/cards/{id}").body == retried.body
-  })
-}
-
-test "when two authors edit a card at once, one is told, and the other's is saved whole" {
-  with_server(() => {
-    authors = [add_account("ann", "author"), add_account("bo", "author")]
-    id = add_card(admin(), methane)
-    recipes = [copy water, join(atom_of(id, 1), atom_of(id, 1))]
-    replies = tasks.map_index(2, i => edit_card(authors[i], id, recipes[i]))
-    expect replies.map(reply => reply.status()).sorted() == [200, 409]
-    expect replies.any(reply => reply.body == admin().get("/cards/{id}").body)
-  })
-}
+with main
 
 // ## Kits
 

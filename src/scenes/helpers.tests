@@ -4,6 +4,7 @@ import sql
 import server/db
 import server/scenarios { Reply, TestClient, as_user }
 import server/test_db
+import ../main { admin_token }
 import ../molecule { Bond }
 import ../pieces { Piece }
 
@@ -11,8 +12,6 @@ import ../pieces { Piece }
 pub type Seed = u8 where it < 16
 
 // ## Callers
-
-pub const admin_token: Str = "the admin's token for tests"
 
 pub fn with_token(name: Str, token: Str) -> TestClient {
   as_user(name).with_header("authorization", "Bearer {token}")
