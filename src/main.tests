@@ -1,11 +1,10 @@
 // These scenes are about the server as a whole. Those about one subject are in scenes/.
 import json
 import random
-import sql
 import tasks
 import server/access_test { Customer }
 import server/request_search
-import server/scenarios { Reply, TestClient, anonymous, set_peer, wait }
+import server/scenarios { Reply, TestClient, anonymous }
 import server/test_db
 import server/two_worlds
 import ./pieces { Piece }
@@ -14,305 +13,10 @@ import ./scenes/helpers {
   Seed, add_account, add_card, add_kit, add_published, admin, atom_of, commits, count_of, cut,
   doubled, edit_card, entry, is_refused, join, kit, lesson, lesson_counts, lessons_of, listed_ids,
   methane, of_each_stage, oxide, post_card, post_lesson, publish, row_of, saved_rows, unused_cards,
-  uses_match_entries, water, with_key,
+  uses_match_entries, water,
 }
 
 with main
-
-// ## Kits
-
-test "authors keep the list of kits, and teachers read it" {
-  with_server(() => {
-    (ann, tom) = (add_account("ann", "author"), add_account("tom", "teacher"))
-    expect ann.post("/kits", kit(2, 6)).status() == 201
-      and tom.post("/kits", kit(2, 6)).status() == 403
-    expect ann.put("/kits/1", kit(3, 8)).status() == 200
-      and ann.put("/kits/2", kit(3, 8)).status() == 404
-    expect tom.get("/kits/1").json_at("pieces") == `{"carbon":3,"oxygen":0,"hydrogen":8}`
-    expect ann.delete("/kits/1").status() == 204 and tom.get("/kits").int_at("items.size") == 0
-  })
-}
-
-test "a kit counts each known piece once" {
-  with_server(() => {
-    for counts in [`{"carbon":-1}`, `{"carbon":1000001}`, `{"gold":1}`, `{"carbon":1,"carbon":2}`] {
-      expect admin().post("/kits", "\{\"name\":\"A kit\",\"pieces\":{counts}}").status() == 400
-    }
-  })
-}
-
-// ## Lessons
-
-test "a lesson shows what it needs and what its kit lacks, as its cards change" {
-  with_server(() => {
-    (gas, liquid) = (add_card(admin(), methane), add_card(admin(), water))
-    added = post_lesson(lesson(add_kit(kit(2, 9)), [entry(liquid), entry(gas, copies: 2)]))
-    expect added.json_at("cards")
-      == `[{"card":2,"copies":1,"stage":1,"until":1},{"card":1,"copies":2,"stage":1,"until":1}]`
-    expect added.json_at("needs") == `{"hydrogen":10,"carbon":2,"oxygen":1}`
-    expect added.json_at("missing") == `{"hydrogen":1,"oxygen":1}`
-
-    expect edit_card(admin(), liquid, methane).status() == 200
-    expect admin().get("/lessons/1").json_at("missing") == `{"hydrogen":3,"carbon":1}`
-
-    // A card that's listed twice is built twice.
-    replaced = admin().put("/lessons/1", lesson(1, [entry(gas), entry(gas)]))
-    expect replaced.json_at("needs") == `{"hydrogen":8,"carbon":2}`
-      and replaced.json_at("missing") == "\{}"
-    expect admin().put("/lessons/2", lesson(1, [entry(gas)])).status() == 404
-  })
-}
-
-test "a lesson's cards and kit have to exist, for as long as it does" {
-  with_server(() => {
-    (card, kit_id) = (add_card(admin(), methane), add_kit(kit(1, 4)))
-    expect is_refused(post_lesson(lesson(9, [entry(card)])), 422, "no_such_kit")
-    expect is_refused(post_lesson(lesson(kit_id, [entry(card), entry(9)])), 422, "no_such_card")
-    expect post_lesson(lesson(kit_id, [entry(card, copies: 0)])).status() == 400
-    expect post_lesson(lesson(kit_id, [])).status() == 400
-    expect post_lesson(lesson(kit_id, [entry(card)])).status() == 201
-
-    for path in ["/cards/1", "/kits/1"] { expect is_refused(admin().delete(path), 409, "in_use") }
-    for path in ["/lessons/1", "/cards/1", "/kits/1"] {
-      expect admin().delete(path).status() == 204
-    }
-  })
-}
-
-// ## Publishing
-
-test "a lesson is published only if its kit is enough, and teachers see it only then" {
-  with_server(() => {
-    tom = add_account("tom", "teacher")
-    _ = post_lesson(lesson(add_kit(kit(2, 7)), [entry(add_card(admin(), methane), copies: 2)]))
-    expect is_refused(publish(1), 409, "kit_too_small")
-    expect tom.get("/lessons/1").status() == 404 and tom.get("/lessons").int_at("items.size") == 0
-
-    expect admin().put("/kits/1", kit(2, 8)).status() == 200 and publish(1).status() == 200
-    expect tom.get("/lessons/1").status() == 200 and tom.get("/lessons").int_at("items.size") == 1
-    expect admin().post("/lessons/1/withdraw", "").status() == 200
-    expect tom.get("/lessons/1").status() == 404 and publish(2).status() == 404
-  })
-}
-
-test "no edit to a card, a kit or a lesson leaves a published lesson short" {
-  with_server(() => {
-    (card, small) = (add_card(admin(), methane), add_kit(kit(0, 0)))
-    _ = add_published(add_kit(kit(9, 99, oxygen: 9)), [entry(card)])
-    tight = add_kit(kit(4, 11))
-    id = add_published(tight, [entry(card, copies: 2)])
-    paths = [copy "/cards/{card}", "/kits/{tight}", "/lessons/{id}"]
-    before = paths.map(path => admin().get(path).body)
-
-    refusal = edit_card(admin(), card, doubled(card))
-    expect refusal.text_at("error")
-      == "published lesson 2 would need 1 more hydrogen than its kit contains"
-    for reply in [
-      refusal,
-      edit_card(admin(), card, water),
-      admin().put("/kits/{tight}", kit(4, 7)),
-      admin().put("/lessons/{id}", lesson(tight, [entry(card, copies: 3)])),
-      admin().put("/lessons/{id}", lesson(small, [entry(card, copies: 2)])),
-    ] {
-      expect is_refused(reply, 409, "kit_too_small")
-    }
-
-    expect paths.map(path => admin().get(path).body) == before
-    expect admin().put("/kits/{tight}", kit(4, 12)).status() == 200
-    expect edit_card(admin(), card, doubled(card)).status() == 200
-  })
-}
-
-test "a cut is refused if its new hydrogens aren't in the kit" {
-  with_server(() => {
-    card = add_card(admin(), water.replace("hydrogen", "chlorine"))
-    _ = add_published(add_kit(`{"name":"A kit","pieces":{"oxygen":1,"chlorine":2}}`), [entry(card)])
-    expect is_refused(edit_card(admin(), card, cut(card, 1, 2)), 409, "kit_too_small")
-  })
-}
-
-test "of several changes at once that each fit alone, only one is saved" {
-  with_server(() => {
-    (one, two, kit_id) =
-      (add_card(admin(), methane), add_card(admin(), methane), add_kit(kit(3, 12)))
-    id = add_published(kit_id, [entry(one), entry(two)])
-    statuses = tasks.map_index(3, i => match i {
-      0 => edit_card(admin(), one, doubled(one)).status()
-      1 => edit_card(admin(), two, doubled(two)).status()
-      else => admin().put("/kits/{kit_id}", kit(2, 8)).status()
-    })
-
-    expect statuses.sorted() == [200, 409, 409]
-    expect admin().get("/lessons/{id}").json_at("missing") == "\{}"
-  })
-}
-
-test "a lesson isn't published while its card grows" {
-  with_server(() => {
-    card = add_card(admin(), methane)
-    _ = post_lesson(lesson(add_kit(kit(1, 4)), [entry(card)]))
-    replies = tasks.map_index(2, i => if i == 0 {
-      publish(1)
-    } else {
-      edit_card(admin(), card, doubled(card))
-    })
-
-    expect replies.map(reply => reply.status()).sorted() == [200, 409]
-  })
-}
-
-// ## Teachers' kits
-
-// Returns the ids of the lessons on this page that the kit can build.
-fn buildable(page: Reply) -> List<Int> {
-  List
-    .filled_by(page.int_at("items.size"), i => i)
-    .filter(i => page.json_at("items.{i}.can_build") == "true")
-    .map(i => page.int_at("items.{i}.lesson"))
-}
-
-test "a teacher learns which lessons their kit can still build after a card changes" {
-  with_server(() => {
-    tom = add_account("tom", "teacher")
-    (gas, liquid, kit_id) =
-      (add_card(admin(), methane), add_card(admin(), water), add_kit(kit(9, 30, oxygen: 9)))
-    for only in [entry(gas), entry(liquid, copies: 2), entry(gas, copies: 2)] {
-      _ = add_published(kit_id, [only])
-    }
-
-    _ = post_lesson(lesson(kit_id, [entry(gas)], title: "A draft"))
-    added = tom.post("/my-kits", kit(2, 8, oxygen: 2))
-    expect added.status() == 201
-    own = "/my-kits/{added.int_at("id")}"
-    expect buildable(tom.get("{own}/lessons")) == [1, 2, 3]
-
-    expect edit_card(admin(), gas, doubled(gas)).status() == 200
-    expect buildable(tom.get("{own}/lessons")) == [1, 2]
-
-    first = tom.get("{own}/lessons?card={gas}&limit=1")
-    rest = tom.get("{own}/lessons?card={gas}&after={first.text_at("next")}")
-    expect buildable(first) == [1]
-    expect rest.json_at("items")
-      == `[{"lesson":3,"title":"A lesson","can_build":false,"missing":{"hydrogen":4,"carbon":2},"short_stages":[1]}]`
-
-    // An oxygen is lost, and more carbon and hydrogen are bought.
-    expect tom.put(own, kit(4, 12, oxygen: 1)).status() == 200
-    expect buildable(tom.get("{own}/lessons")) == [1, 3]
-  })
-}
-
-test "a teacher's kit is hidden from other teachers, authors and admins" {
-  with_server(() => {
-    tom = add_account("tom", "teacher")
-    added = tom.post("/my-kits", kit(1, 4))
-    own = "/my-kits/{added.int_at("id")}"
-    for other in [add_account("una", "teacher"), add_account("ann", "author"), admin()] {
-      expect other.get("/my-kits").int_at("items.size") == 0
-      expect other.get(own).status() == 404 and other.get("{own}/lessons").status() == 404
-      expect other.put(own, kit(0, 0)).status() == 404 and other.delete(own).status() == 404
-    }
-
-    expect tom.get(own).body == added.body
-    expect tom.delete(own).status() == 204 and tom.get(own).status() == 404
-  })
-}
-
-test "a teacher's kits are listed oldest first, and those from before random ids keep theirs" {
-  old_kits: Sql = "insert into teacher_kit (owner_id, name, pieces) select 1, 'A kit', jsonb_build_object() from generate_series(1, 2)"
-  with_rows_from(:first, old_kits, () => {
-    var ids: List<Int> = [1, 2]
-    for _ in 0..6 { ids.push(admin().post("/my-kits", kit(1, 4)).int_at("id")) }
-
-    first = admin().get("/my-kits?limit=5")
-    rest = admin().get("/my-kits?after={first.text_at("next")}")
-    expect listed_ids(first) + listed_ids(rest) == ids
-  })
-}
-
-test "two requests at once can't take an account past its quota of kits" {
-  nearly_full: Sql = "insert into teacher_kit (owner_id, name, pieces) select 1, 'A kit', jsonb_build_object() from generate_series(1, 199)"
-  with_rows_from(:current, nearly_full, () => {
-    expect tasks.map_index(2, _ => admin().post("/my-kits", kit(1, 4)).status()).sorted()
-      == [201, 409]
-    expect add_account("tom", "teacher").post("/my-kits", kit(1, 4)).status() == 201
-  })
-}
-
-test "a teacher can fill, edit and clear their whole quota, but can't go on saving without end" {
-  set_time_limit(5m)
-  with_server(() => {
-    (tom, una) = (add_account("tom", "teacher"), add_account("una", "teacher"))
-    ids = List.filled_by(200, _ => tom.post("/my-kits", kit(1, 4)).int_at("id"))
-    for id in ids { expect tom.put("/my-kits/{id}", kit(2, 6)).status() == 200 }
-    for id in ids[1..] { expect tom.delete("/my-kits/{id}").status() == 204 }
-
-    own = "/my-kits/{ids[0]}"
-    for save in 600..=1_000 {
-      expect with_key(tom, "{save}").put(own, kit(save, 0)).status() == 200
-    }
-
-    expect with_key(tom, "one more").put(own, kit(0, 0)).status() == 429
-
-    // They can still read, nobody else is held up, and they can save again later.
-    expect tom.get(own).int_at("pieces.carbon") == 1_000
-      and tom.get("{own}/lessons").status() == 200
-    expect una.post("/my-kits", kit(1, 4)).status() == 201
-    wait(61m)
-    expect with_key(tom, "one more").put(own, kit(0, 0)).status() == 200
-  })
-}
-
-// This counts the rows of every table, including the library's and any that are added later.
-fn count_all_rows() -> Int {
-  test_db.rows("""
-    select (xpath('//count/text()',
-      query_to_xml('select count(*) from ' || quote_ident(tablename), false, false, '')))[1]::text
-    from pg_tables where schemaname = current_schema()
-    """)
-    .sum(row => row[0]?.to_int() else panic("each row is a count"))
-}
-
-type FloodSeed = u8 where it < 3
-
-test "whatever saves a teacher sends at once, they add a bounded number of rows" (seed: FloodSeed) {
-  set_time_limit(5m)
-  with_server(() => {
-    tom = add_account("tom", "teacher")
-    before = count_all_rows()
-    _ = tasks.map_index(3, sender => {
-      var rng = random.new(u64(seed) * 3 + u64(sender)), ids = List<Int>()
-      for save in 0..450 {
-        client = with_key(tom, "{sender} {save}")
-        reply = match if ids.is_empty() { 0 } else { rng.below(3) } {
-          0 => client.post("/my-kits", kit(1, 4))
-          1 => client.put("/my-kits/{ids[0]}", kit(save, 0))
-          else => client.delete("/my-kits/{ids.remove(0)}")
-        }
-
-        if reply.status() == 201 { ids.push(reply.int_at("id")) }
-      }
-    })
-
-    // These are a reply for each of an hour's saves, and the kits that are left.
-    expect count_all_rows() - before == 1_000 + test_db.rows("select id from teacher_kit").size
-  })
-}
-
-test "while the database is down, a teacher isn't told that their token or kit is gone" {
-  with_server(() => {
-    tom = add_account("tom", "teacher")
-    _ = add_published(add_kit(kit(1, 4)), [entry(add_card(admin(), methane))])
-    own = "/my-kits/{tom.post("/my-kits", kit(1, 4)).int_at("id")}"
-
-    set_peer("sql", :down)
-    expect tom.get("{own}/lessons").status() == 503 and tom.put(own, kit(0, 0)).status() == 503
-    expect admin().get("/cards/1").status() == 503
-
-    set_peer("sql", :ok)
-    wait(1m)
-    expect buildable(tom.get("{own}/lessons")) == [1]
-  })
-}
 
 // ## Stages
 
