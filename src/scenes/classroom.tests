@@ -1,7 +1,8 @@
 // A scene that starts with some everyday cards and one kit. A card's id is named by its formula.
 import ../main { with_server }
 import ./helpers {
-  add_card, add_kit, admin, atom_of, doubled, join, kit, methane, oxide, row_of, water,
+  add_card, add_kit, admin, atom_of, doubled, entry, join, kit, lesson, methane, oxide, row_of,
+  water,
 }
 
 pub const ch4 = 1
@@ -33,4 +34,14 @@ pub fn with_classroom(scene: fn()) {
     expect add_kit(kit(12, 20, oxygen: 6, name: "Student")) == student_kit
     scene()
   })
+}
+
+// A lesson that builds the four alkanes, in a stage each.
+pub fn alkanes(methane_until: Int? = none) -> Text {
+  lesson(student_kit, [
+    entry(ch4, 1, methane_until),
+    entry(c2h6, 2),
+    entry(c3h8, 3),
+    entry(c4h10, 4),
+  ])
 }

@@ -145,6 +145,19 @@ pub fn add_published(kit_id: Int, entries: [Text]) -> Int {
   publish(post_lesson(lesson(kit_id, entries)).int_at("id")).int_at("id")
 }
 
+// None of these is a stage's number.
+pub const not_stages: List<Text> = ["0", "101", "1.5", "-1", `"1"`, "null"]
+
+// Sends a lesson as a new one, and in place of draft 1.
+pub fn expect_bad_stages(body: Str, words: Str) {
+  before = saved_rows()
+  for reply in [post_lesson(body), admin().put("/lessons/1", body)] {
+    expect is_refused(reply, 422, "bad_stages") and reply.text_at("error") == words
+  }
+
+  expect saved_rows() == before
+}
+
 // ## Where cards are used
 
 pub fn lessons_of(client: TestClient, card: Int) -> List<Int> {
