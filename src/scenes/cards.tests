@@ -15,6 +15,8 @@ test "the catalog gives each piece's sockets" {
   with_server(() => {
     catalog = add_account("tom", "teacher").get("/pieces")
     expect catalog.json_at("2") == `{"piece":"carbon","element":"C","sockets":4}`
+    expect catalog.json_at("7") == `{"piece":"silicon","element":"Si","sockets":4}`
+    expect catalog.json_at("9") == `{"piece":"phosphorus_5","element":"P","sockets":5}`
     expect anonymous().get("/pieces").status() == 401
   })
 }
@@ -37,6 +39,14 @@ test "an author draws a card, and a teacher reads it after a restart" {
     expect card.text_at("instructions.1")
       == "Step 2: Take hydrogen H2, hydrogen H3. Connect O1 to H2, O1 to H3."
     expect tom.get("/cards").int_at("items.size") == 1 and tom.get("/cards/2").status() == 404
+  })
+}
+
+test "instructions go by the atoms' numbers, in whatever order they were drawn" {
+  with_server(() => {
+    cyanide: Str = `{"type":"draw","atoms":["hydrogen","carbon","nitrogen"],"bonds":[{"from":3,"to":2,"order":3},{"from":1,"to":2}],"steps":[[2],[3,1]]}`
+    expect post_card(admin(), cyanide).json_at("instructions")
+      == `["Step 1: Take carbon C2.","Step 2: Take hydrogen H1, nitrogen N3. Connect H1 to C2, C2 to N3 (triple)."]`
   })
 }
 
@@ -113,6 +123,20 @@ test "a join that can't be made is refused" {
   })
 }
 
+test "a join's refusal says which card is at fault, and the first card's comes first" {
+  with_server(() => {
+    card = add_card(admin(), water)
+    full = post_card(admin(), join(atom_of(card, 2), atom_of(card, 9)))
+    expect is_refused(full, 422, "no_room")
+    expect full.text_at("error")
+      == "atom 2 of the first card has too few hydrogens or open sockets for that bond"
+
+    absent = post_card(admin(), join(atom_of(card, 1), atom_of(card, 9)))
+    expect is_refused(absent, 422, "no_such_atom")
+    expect absent.text_at("error") == "the second card has no atom 9"
+  })
+}
+
 test "a cut makes a new card, and leaves the one that it copies" {
   with_server(() => {
     recipe = join(atom_of(add_card(admin(), methane), 1), atom_of(add_card(admin(), water), 1))
@@ -153,6 +177,20 @@ test "a card is joined, cut and renamed in place, and its copies stay as they we
     expect admin().delete("/cards/{id}").status() == 204
     expect edit_card(admin(), id, water).status() == 404
     expect admin().get("/cards/2").body == made_from_it.body
+  })
+}
+
+test "an edit is refused for its card, then its revision, then its drawing, and a null changes nothing" {
+  with_server(() => {
+    added = post_card(admin(), water)
+    unplaced: Str = `{"type":"draw","atoms":["oxygen"],"bonds":[],"steps":[]}`
+    expect edit_card(admin(), 999_999, unplaced).status() == 404
+    expect is_refused(edit_card(admin(), 1, unplaced, revision: 2), 409, "wrong_revision")
+    expect is_refused(edit_card(admin(), 1, unplaced), 422, "not_placed")
+
+    same = admin().patch("/cards/1", `{"revision":1,"name":null,"molecule":null}`)
+    expect same.status() == 200 and same.int_at("revision") == 2
+    expect same.body == added.body.replace(`"revision":1`, `"revision":2`)
   })
 }
 

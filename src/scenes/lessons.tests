@@ -68,6 +68,37 @@ test "a lesson's cards and kit have to exist, for as long as it does" {
   })
 }
 
+test "a save is refused for its stages, its kit and its cards, and only then for a missing lesson" {
+  with_server(() => {
+    (card, kit_id, unknown) = (add_card(admin(), water), add_kit(kit(0, 0)), 999_999)
+    for (body, code) in [
+      (lesson(unknown, [entry(unknown, 2)]), "bad_stages"),
+      (lesson(unknown, [entry(unknown, 1)]), "no_such_kit"),
+      (lesson(kit_id, [entry(unknown, 1)]), "no_such_card"),
+    ] {
+      expect is_refused(admin().put("/lessons/{unknown}", body), 422, code)
+    }
+
+    missing = admin().put("/lessons/{unknown}", lesson(kit_id, [entry(card, 1)]))
+    expect missing.status() == 404 and missing.body == admin().get("/lessons/{unknown}").body
+  })
+}
+
+test "a lesson may have a title of 200 characters, and 100 entries of 1,000 copies" {
+  with_server(() => {
+    (card, kit_id) = (add_card(admin(), water), add_kit(kit(0, 0)))
+    (title, entries) = ("é".repeat(200), List.filled(100, entry(card, copies: 1_000)))
+    expect post_lesson(lesson(kit_id, entries, title: title)).status() == 201
+    for body in [
+      lesson(kit_id, entries, title: "é".repeat(201)),
+      lesson(kit_id, entries + [entry(card)], title: title),
+      lesson(kit_id, [entry(card, copies: 1_001)], title: title),
+    ] {
+      expect post_lesson(body).status() == 400
+    }
+  })
+}
+
 // ## Publishing
 
 test "a lesson is published only if its kit is enough, and teachers see it only then" {

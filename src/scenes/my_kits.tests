@@ -50,6 +50,20 @@ test "a teacher learns which lessons their kit can still build after a card chan
   })
 }
 
+test "an empty `card` filters nothing here, though the list of lessons refuses it" {
+  with_server(() => {
+    tom = add_account("tom", "teacher")
+    _ = add_published(add_kit(kit(1, 4)), [entry(add_card(admin(), methane))])
+    own = "/my-kits/{tom.post("/my-kits", kit(1, 4)).int_at("id")}/lessons"
+
+    empty = tom.get("{own}?card=")
+    expect buildable(empty) == [1] and empty.body == tom.get(own).body
+    expect tom.get("/lessons?card=").status() == 400
+    expect tom.get("{own}?card=999999").json_at("items") == "[]"
+    expect tom.get("{own}?card=x").status() == 400
+  })
+}
+
 test "a teacher's kit is hidden from other teachers, authors and admins" {
   with_server(() => {
     tom = add_account("tom", "teacher")

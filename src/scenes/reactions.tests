@@ -1,12 +1,14 @@
 // Stages that have to build exactly the atoms that they take apart.
+import json
 import tasks
 import server/scenarios { Reply }
-import ../main
+import ../main { with_server }
+import ../pieces { Piece }
 import ./classroom { alkanes, c2h6, ch4, co2, h2, h2o, o2, student_kit, with_classroom }
 import ./helpers {
   add_account, add_card, add_kit, add_published, admin, atom_of, commits, doubled, edit_card, entry,
   expect_bad_stages, is_refused, join, kit, lesson, not_stages, of_each_stage, oxide, post_lesson,
-  publish, saved_rows, water,
+  publish, row_of, saved_rows, water,
 }
 
 with main
@@ -62,6 +64,24 @@ test "one sulfur piece balances another, though the kit needs both" {
     added = post_lesson(lesson(kit_id, entries, reactions: "[2]"))
     expect of_each_stage(added, "unbalanced") == [`{}`, `{}`]
     expect added.json_at("needs") == `{"oxygen":6,"sulfur_4":2,"sulfur_6":2}`
+    expect publish(1).status() == 200
+  })
+}
+
+test "each piece counts as one atom of its element" {
+  with_server(() => {
+    card_of = Map.of(Piece.all, piece => (piece, add_card(admin(), row_of(piece, 1))))
+    one_of_each = Map.of(Piece.all, piece => (piece, 1))
+    kit_id = add_kit(json.object().put("name", "A kit").put("pieces", one_of_each).finish())
+    first = [Piece.nitrogen, :phosphorus].map(piece => entry(card_of[piece], 1))
+
+    all = Piece.all.map(piece => entry(card_of[piece], 2))
+    expect post_lesson(lesson(kit_id, first + all, reactions: "[2]")).json_at("stages.1.unbalanced")
+      == `{"H":1,"B":1,"C":1,"N":1,"O":1,"F":1,"Si":1,"P":1,"S":3,"Cl":1,"Br":1,"I":1}`
+
+    others = [Piece.nitrogen_4, :phosphorus_5].map(piece => entry(card_of[piece], 2))
+    expect admin().put("/lessons/1", lesson(kit_id, first + others, reactions: "[2]")).status()
+      == 200
     expect publish(1).status() == 200
   })
 }
@@ -137,6 +157,26 @@ test "a lesson that would be both short and unbalanced is refused as short" {
     _ = post_lesson(burning(kit_id: add_kit(kit(1, 4, oxygen: 4))))
     expect publish(1).status() == 200
     expect is_refused(edit_card(admin(), h2o, doubled(h2o)), 409, "kit_too_small")
+  })
+}
+
+test "a refusal names the lowest-numbered lesson, and its first stage that wouldn't balance" {
+  with_server(() => {
+    (outer, middle) = (add_card(admin(), row_of(:oxygen, 1)), add_card(admin(), row_of(:oxygen, 1)))
+    kit_id = add_kit(`{"name":"A kit","pieces":{"oxygen":1,"sulfur":1}}`)
+    body = lesson(kit_id, [entry(outer, 1), entry(middle, 2), entry(outer, 3)], reactions: "[3,2]")
+    _ = (post_lesson(body), post_lesson(body))
+    expect publish(2).status() == 200 and publish(1).status() == 200
+
+    unbalanced = edit_card(admin(), middle, row_of(:sulfur, 1))
+    expect is_refused(unbalanced, 409, "unbalanced")
+    expect unbalanced.text_at("error")
+      == "stage 2 of published lesson 1 would build 1 fewer O than it takes apart"
+
+    short = edit_card(admin(), middle, row_of(:carbon, 1))
+    expect is_refused(short, 409, "kit_too_small")
+    expect short.text_at("error")
+      == "published lesson 1 would need 1 more carbon than its kit contains"
   })
 }
 
