@@ -1,7 +1,14 @@
-// The tables, and the rules that the database itself enforces.
+// The tables, and the rules that the database itself enforces. Besides the tables' constraints,
+// these hold today:
+// - Of a card: `card_counts_its_atoms`, `bonds_fit_sockets` and `atoms_and_steps_have_no_gaps`.
+// - Of a lesson: `lesson_has_cards`, `published_lesson_has_pieces` and `published_lesson_balances`.
+//
+// They're the only rules that are written out here. When you drop one, move it to
+// dropped_rules.stet.
 import server/db
 import server/db_rules
 import server/idempotency_sql
+import ./dropped_rules
 
 pub type Migrations {}
 
@@ -85,22 +92,7 @@ pub Migrations is db.Schema {
           ) counts)
         """,
     ),
-    db_rules.always(
-      "published_lesson_fits_kit",
-      "lesson",
-      """
-        not is_published or not exists (
-          select 1
-          from lesson_card
-            join card on card.id = lesson_card.card_id
-            join kit on kit.id = lesson.kit_id
-            cross join jsonb_each_text(card.pieces) need
-          where lesson_card.lesson_id = lesson.id
-          group by kit.id, need.key
-          having sum(lesson_card.copies * need.value::bigint)
-            > coalesce((kit.pieces ->> need.key)::bigint, 0))
-        """,
-    ),
+    dropped_rules.published_lesson_fits_kit,
     db.step(
       "create_teacher_kit",
       """
@@ -192,66 +184,21 @@ pub Migrations is db.Schema {
           add constraint stages_are_in_order check (1 <= stage and stage <= until and until <= 100)
         """,
     ),
-
-    // A stage's needs are a running total of the pieces that are taken out and put back, so an
-    // entry costs the same however many stages it stands in.
-    db_rules.always(
-      "published_stages_fit_kit",
-      "lesson",
-      """
-        not is_published or not exists (
-          select 1
-          from (
-            select spans.piece,
-              sum(sum(move.count)) over (partition by spans.piece order by move.stage) as in_use
-            from (
-              select need.key as piece, lesson_card.stage, lesson_card.until,
-                sum(lesson_card.copies * need.value::bigint) as count
-              from lesson_card
-                join card on card.id = lesson_card.card_id
-                cross join jsonb_each_text(card.pieces) need
-              where lesson_card.lesson_id = lesson.id
-              group by need.key, lesson_card.stage, lesson_card.until
-            ) spans
-              cross join lateral (
-                values (spans.stage, spans.count), (spans.until + 1, -spans.count)
-              ) move (stage, count)
-            group by spans.piece, move.stage
-          ) totals
-            join kit on kit.id = lesson.kit_id
-          where totals.in_use > coalesce((kit.pieces ->> totals.piece)::bigint, 0))
-        """,
-    ),
+    dropped_rules.published_stages_fit_kit,
     db_rules.drop("published_lesson_fits_kit"),
     db.step(
       "add_reactions",
       "alter table lesson add reactions integer[] not null default array[]::integer[]",
     ),
+    dropped_rules.published_reactions_balance,
 
-    // A piece's name is its element's, up to any underscore. A test checks that of each piece.
-    db_rules.always(
-      "published_reactions_balance",
-      "lesson",
-      """
-        not is_published or cardinality(reactions) = 0 or not exists (
-          select 1
-          from lesson_card
-            join card on card.id = lesson_card.card_id
-            cross join jsonb_each_text(card.pieces) need
-            cross join lateral (
-              values (lesson_card.stage, lesson_card.copies),
-                (lesson_card.until + 1, -lesson_card.copies)
-            ) move (stage, copies)
-          where lesson_card.lesson_id = lesson.id and move.stage = any(lesson.reactions)
-          group by move.stage, split_part(need.key, '_', 1)
-          having sum(move.copies * need.value::bigint) <> 0)
-        """,
-    ),
-
-    // Each card that a lesson uses, once, however many of its entries list it. It's only for the
-    // rules below, and the foreign key means that they can't miss an entry. Triggers keep it, so
-    // that an earlier build can still save lessons. Rows that have lost their entries count for
-    // nothing, and go when a change to the lesson's own row is committed.
+    // card_use has one row for each lesson and card, however many of the lesson's entries list that
+    // card. Only the next two rules read it. When a card changes, Postgres checks a rule once for
+    // each row that ties the card to a lesson, so this table makes that once for each lesson.
+    // - Triggers keep it, so a build that doesn't know of it can still save lessons.
+    // - A foreign key makes sure that every entry has its row, so the rules can't miss an entry.
+    // - A row may outlast its entries, which does no harm, since the rules join it to them. It's
+    //   removed by the next commit that updates or deletes the lesson's own row.
     db.step(
       "create_card_use",
       """
@@ -280,10 +227,12 @@ pub Migrations is db.Schema {
         """,
     ).ignorable(),
 
-    // These two are the rules on a lesson's kit and its reactions. When a card changes, a rule is
-    // checked once for each row that ties the card to a lesson, so that row is a card_use, and
-    // never an entry. `used` has to be a subquery, or saving a lesson would check it once for each
-    // card.
+    // Every stage of a published lesson fits its kit. A stage's needs are a running total of the
+    // pieces that are taken out and put back, so an entry costs the same however many stages it
+    // stands in.
+    //
+    // This rule and the next have to reach a card through card_use, and never through an entry.
+    // `used` has to be a subquery, or saving a lesson would check it once for each card.
     db_rules.always(
       "published_lesson_has_pieces",
       "lesson",
@@ -314,6 +263,9 @@ pub Migrations is db.Schema {
           where totals.in_use > coalesce((kit.pieces ->> totals.piece)::bigint, 0))
         """,
     ).ignorable(),
+
+    // Every reaction in a published lesson balances. This takes a piece's name, up to any
+    // underscore, to be its element's. A test checks that of each piece.
     db_rules.always(
       "published_lesson_balances",
       "lesson",
