@@ -1,44 +1,11 @@
 // Compares the atoms that a stage builds with those that it takes apart. This goes by element, so
 // one kind of sulfur piece balances another.
-import ./pieces { Piece }
+import ./pieces { Element, Piece }
 import ./supply { Build, Stage }
-
-pub table Element | symbol: Literal {
-  hydrogen        | "H"
-  boron           | "B"
-  carbon          | "C"
-  nitrogen        | "N"
-  oxygen          | "O"
-  fluorine        | "F"
-  silicon         | "Si"
-  phosphorus      | "P"
-  sulfur          | "S"
-  chlorine        | "Cl"
-  bromine         | "Br"
-  iodine          | "I"
-}
-
-// An element is written as its symbol.
-pub Element is Shown, FromText {
-  fn text(self) -> Text { "{@symbol}" }
-  fn read(text: Str) -> Element? { Element.all.first_where(element => element.text() == text) }
-}
-
-fn Element.has(self, piece: Piece) -> Bool { piece.element == @symbol.text() }
-
-// Otherwise a reaction could make that piece from nothing.
-claim every piece: Piece {
-  any element: Element { element.has(piece) }
-}
-
-// The database's rule takes a piece's element from its name.
-expect Piece.all.all(
-  piece => Element.from_name(piece.name.cut('_').0) is some(element) and element.has(piece)
-)
 
 // The atoms of an element that a stage builds, less those that it takes apart.
 pub spec fn surplus(builds: [Build], stage: Int, element: Element) -> Int {
-  Piece.all.sum(piece => if element.has(piece) {
+  Piece.all.sum(piece => if piece.element == element {
     supply.built(builds, stage, piece) - supply.taken_apart(builds, stage, piece)
   } else {
     0
@@ -51,7 +18,11 @@ pub spec fn balances(builds: [Build], stage: Int) -> Bool {
 
 // The atoms of an element in all of the models that stand in a stage.
 spec fn standing(builds: [Build], stage: Int, element: Element) -> Int {
-  Piece.all.sum(piece => if element.has(piece) { supply.total(builds, stage, piece) } else { 0 })
+  Piece.all.sum(piece => if piece.element == element {
+    supply.total(builds, stage, piece)
+  } else {
+    0
+  })
 }
 
 // Returns each element's surplus. Those that balance are left out.
@@ -78,7 +49,8 @@ pub fn unbalanced(builds: [Build], stage: Stage) -> Map<Element, Int> {
       (extra.get(other) else 0) == if Int(other) < at { surplus(builds, stage, other) } else { 0 }
     }
 
-    count = Piece.all.sum(piece => if element.has(piece) { gain(builds, stage, piece) } else { 0 })
+    count =
+      Piece.all.sum(piece => if piece.element == element { gain(builds, stage, piece) } else { 0 })
     if count != 0 { extra[element] = count }
   }
 

@@ -123,7 +123,9 @@ pub fn instructions(model: Molecule) -> List<Text> {
   })
 }
 
-fn label(model: Molecule, atom: Int) -> Text { "{model.atoms[atom - 1].piece.element}{atom}" }
+fn label(model: Molecule, atom: Int) -> Text {
+  "{model.atoms[atom - 1].piece.element.symbol}{atom}"
+}
 
 table remark(order: molecule.Order) -> Str {
   1 => ""

@@ -8,9 +8,9 @@ import server/row
 import server/row_ids { Id }
 import server/verbs { Verbs }
 import ./access { Author, Lessons }
-import ./balance { Element }
+import ./balance
 import ./inputs { Name, Paging }
-import ./pieces { Counts, Piece }
+import ./pieces { Counts, Element, Piece }
 import ./plans { Plan }
 import ./published
 import ./schedule { Entry, Flaw, NewEntry, Schedule }

@@ -7,8 +7,8 @@ import json
 import sql { Row }
 import server/db { Tx }
 import ./access { Lessons }
-import ./balance { Element }
-import ./pieces { Counts, Piece }
+import ./balance
+import ./pieces { Counts, Element, Piece }
 import ./plans
 import ./supply { Stage }
 import ./usage

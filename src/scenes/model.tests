@@ -63,9 +63,12 @@ fn lacking(heaps: [List<Piece>], box: [Piece]) -> Map<Piece, Int> {
 fn Catalog.unbalanced(self, of: ModelLesson, stage: Int) -> Map<Text, Int> {
   var extra = Map.of(["C", "S"], symbol => (copy symbol, 0))
   if of.reactions.has(stage) {
-    for piece in @heap(of.cards.filter(each => each.stage == stage)) { extra[piece.element] += 1 }
+    for piece in @heap(of.cards.filter(each => each.stage == stage)) {
+      extra["{piece.element}"] += 1
+    }
+
     for piece in @heap(of.cards.filter(each => each.until == stage - 1)) {
-      extra[piece.element] -= 1
+      extra["{piece.element}"] -= 1
     }
   }
 
