@@ -56,10 +56,13 @@ data StageDetail {
 data Models { card: Int, copies: Int }
 
 type Entries = List<NewEntry> where 1 <= it.size <= 100, "must list 1 to 100 cards"
-data NewLesson { title: Name, kit: Int, cards: Entries, reactions: List<Stage>? }
-NewLesson is Json { null_is_none = false }
 
-// `card` keeps just the lessons that use that card.
+// What an author sends to add a lesson, or to replace one.
+data LessonBody { title: Name, kit: Int, cards: Entries, reactions: List<Stage>? }
+LessonBody is Json { null_is_none = false }
+
+// `card` keeps just the lessons that use that card. An empty `?card=` gets 400 here, though the
+// Filter in my_kits.stet takes it as no filter.
 data Filter { card: Int? = none }
 Filter is http.Query { null_is_none = false }
 
@@ -77,31 +80,34 @@ fn show_lesson(user: SignedIn<Text>, edit tx: Tx, id: Int) -> Lesson {
   load_lesson(edit tx, access.visible_lessons(user), id)
 }
 
-fn add_lesson(author: Author, edit tx: Tx, new: NewLesson) -> Created<Lesson> {
-  schedule = new.schedule(current_reactions: [])
-  check_references(edit tx, new)
+fn add_lesson(author: Author, edit tx: Tx, body: LessonBody) -> Created<Lesson> {
+  schedule = check_body(edit tx, body)
   lessons = access.editable_lessons(author)
   id = row.required(tx.execute_one<Int>("""
     insert into {lessons} (title, kit_id, reactions)
-    values ({new.title}, {new.kit}, {schedule.reactions}::integer[]) returning id
+    values ({body.title}, {body.kit}, {schedule.reactions}::integer[]) returning id
     """))
   plans.save(author, edit tx, id, schedule)
   Created(load_lesson(edit tx, lessons.read_only(), id))
 }
 
-fn replace_lesson(author: Author, edit tx: Tx, id: Int, new: NewLesson) -> Lesson {
+fn replace_lesson(author: Author, edit tx: Tx, id: Int, body: LessonBody) -> Lesson {
   claim if succeeds {
     after Db.write returned _ { published.check_lesson(_, id) returned _ }
   }
 
-  // If there's no such lesson, the update gives the 404, once the body has been checked.
   lessons = access.editable_lessons(author)
-  current = tx.find<LessonRow>(lessons.read_only(), id)
-  schedule = new.schedule(current_reactions: current?.reactions else [])
-  check_references(edit tx, new)
-  tx.must_change("""
+  current = tx.find<LessonRow>(lessons.read_only(), id) else {
+    _ = check_body(edit tx, body)  // A fault in the body comes before the 404.
+    fail error.not_found()
+  }
+
+  // Without `reactions`, a lesson keeps its current ones, and they're checked as if they were sent.
+  schedule =
+    check_body(edit tx, LessonBody { ..body, reactions: body.reactions else current.reactions })
+  tx.execute("""
     update {lessons}
-    set title = {new.title}, kit_id = {new.kit}, reactions = {schedule.reactions}::integer[]
+    set title = {body.title}, kit_id = {body.kit}, reactions = {schedule.reactions}::integer[]
     where id = {id}
     """)
   plans.save(author, edit tx, id, schedule)
@@ -130,12 +136,15 @@ fn delete_lesson(author: Author, edit tx: Tx, id: Int) {
   tx.must_change("delete from {access.editable_lessons(author)} where id = {id}")
 }
 
-// Without `reactions`, a lesson keeps its current ones, and they're checked in the same way.
-fn NewLesson.schedule(self, current_reactions: List<Stage>) -> Schedule {
-  reactions = @reactions else current_reactions
-  Schedule(@cards.map(entry => entry.with_defaults()), reactions) catch flaw {
+// Returns the body's schedule, which has no reactions unless the body lists some.
+fn check_body(edit tx: Tx, body: LessonBody) -> Schedule {
+  entries = body.cards.map(entry => entry.with_defaults())
+  schedule = Schedule(entries, body.reactions else []) catch flaw {
     fail error.new(422, describe(flaw), "bad_stages")
   }
+
+  check_references(edit tx, body)
+  schedule
 }
 
 fn describe(flaw: Flaw) -> error.Sentence {
@@ -151,12 +160,12 @@ fn describe(flaw: Flaw) -> error.Sentence {
 }
 
 // The foreign keys would refuse these too, but wouldn't say which id is wrong.
-fn check_references(edit tx: Tx, new: NewLesson) {
-  if tx.one<Int>("select id from {access.kits()} where id = {new.kit}") is none {
-    fail error.new(422, "there is no kit {new.kit}", "no_such_kit")
+fn check_references(edit tx: Tx, body: LessonBody) {
+  if tx.one<Int>("select id from {access.kits()} where id = {body.kit}") is none {
+    fail error.new(422, "there is no kit {body.kit}", "no_such_kit")
   }
 
-  wanted = new.cards.map(entry => entry.card)
+  wanted = body.cards.map(entry => entry.card)
   found = tx.all<Int>("select id from {access.cards()} where id = any({wanted})")
   if wanted.first_where(id => not found.has(id)) is some(id) {
     fail error.new(422, "there is no card {id}", "no_such_card")

@@ -68,7 +68,8 @@ fn delete_kit(teacher: KitOwner, edit tx: Tx, id: Int) {
   tx.must_change("delete from {access.editable_own_kits(teacher)} where id = {id}")
 }
 
-// `card` narrows the answer to the lessons that a change to that card affects.
+// `card` narrows the answer to the lessons that a change to that card affects. An empty `?card=`
+// is the same as none here, though the Filter in lessons.stet refuses it.
 data Filter is http.Query { card: Int? = none }
 
 data Lesson is Row { id: Int, title: Text }

@@ -55,7 +55,9 @@ spec fn is_among(batches: [[LessonWithKit]], lesson: LessonWithKit) -> Bool {
   }
 }
 
-// The plans are read in batches, so that a kit with many lessons doesn't take much memory.
+// Lessons' plans are read this many at a time, so that a kit with many doesn't take much memory.
+const batch_size = 100
+
 fn check_all(edit tx: Tx, lessons: sql.Rows<Lessons>) {
   // It only passes if every lesson that it finds fits its kit, and balances.
   claim if succeeds {
@@ -76,16 +78,16 @@ fn check_all(edit tx: Tx, lessons: sql.Rows<Lessons>) {
     from {lessons} join {access.kits()} on kit.id = lesson.kit_id order by lesson.id
     """)
 
-  for batch in affected.chunks(100) {
+  for batch in affected.chunks(batch_size) {
     invariant every lesson in affected {
       was_seen_to_fit(lesson) or is_among(_rest.remaining(), lesson)
     }
 
-    check_batch(edit tx, batch)
+    check_kits(edit tx, batch)
   }
 
   with_reactions = affected.filter(lesson => not lesson.reactions.is_empty())
-  for batch in with_reactions.chunks(100) {
+  for batch in with_reactions.chunks(batch_size) {
     invariant every lesson in with_reactions {
       was_seen_to_balance(lesson) or is_among(_rest.remaining(), lesson)
     }
@@ -94,13 +96,13 @@ fn check_all(edit tx: Tx, lessons: sql.Rows<Lessons>) {
   }
 }
 
-fn check_batch(edit tx: Tx, batch: [LessonWithKit]) {
+fn check_kits(edit tx: Tx, batch: [LessonWithKit]) {
   claim if succeeds {
     every lesson in batch { was_seen_to_fit(lesson) }
   }
 
   // A refusal names a lesson that really is short, and by how much.
-  claim before refusal(id, piece, count) {
+  claim before shortage(id, piece, count) {
     count > 0 and any plans.read_rows(_, _) returned rows {
       any lesson in batch {
         lesson.id == id
@@ -112,12 +114,12 @@ fn check_batch(edit tx: Tx, batch: [LessonWithKit]) {
   plan_of = plans.load_all(edit tx, batch.map(lesson => lesson.id))
   for lesson in batch {
     for piece, count in supply.missing(plan_of[lesson.id].builds, lesson.kit_pieces.value) {
-      fail refusal(lesson.id, piece, count)
+      fail shortage(lesson.id, piece, count)
     }
   }
 }
 
-fn refusal(lesson_id: Int, piece: Piece, count: Int) -> error.Error {
+fn shortage(lesson_id: Int, piece: Piece, count: Int) -> error.Error {
   error.conflict(
     "published lesson {lesson_id} would need {count} more {piece} than its kit contains",
     "kit_too_small",

@@ -180,7 +180,7 @@ test "a refusal names the lowest-numbered lesson, and its first stage that would
   })
 }
 
-// An edit checks 100 lessons at a time.
+// The first 100 lessons fill a `batch_size` of published.stet, so the last is checked in another.
 test "a later lesson that would be short comes before earlier ones that wouldn't balance" {
   with_classroom(() => {
     for id in 1..=100 {
