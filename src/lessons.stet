@@ -14,7 +14,7 @@ import ./pieces { Counts, Element, Piece }
 import ./plans { Plan }
 import ./published
 import ./schedule { Entry, Flaw, NewEntry, Schedule }
-import ./supply { Stage }
+import ./supply { Build, Stage }
 import ./usage
 
 pub fn add_routes(edit router: http.Router<Text>) {
@@ -191,28 +191,37 @@ fn load_lesson(edit tx: Tx, among: sql.Rows<Lessons>, id: Int) -> Lesson {
     title: summary.title,
     kit: summary.kit,
     is_published: summary.is_published,
-    cards: plan.entries,
+    cards: plan.map(build => Entry {
+      card: build.card,
+      copies: build.copies,
+      stage: build.stage,
+      until: build.until,
+    }),
     reactions,
-    needs: supply.needs(plan.builds),
-    missing: supply.missing(plan.builds, kit.value),
+    needs: supply.needs(plan),
+    missing: supply.missing(plan, kit.value),
     stages: stage_details(plan, reactions),
   }
 }
 
 fn stage_details(plan: Plan, reactions: [Stage]) -> List<StageDetail> {
-  needs = supply.needs_by_stage(plan.builds)
+  needs = supply.needs_by_stage(plan)
   List.filled_by(needs.size, at => {
     stage = Stage(at + 1)
     StageDetail {
       stage,
-      take_apart: models_where(plan, entry => entry.until == stage - 1),
-      build: models_where(plan, entry => entry.stage == stage),
+      take_apart: models_where(plan, build => build.until == stage - 1),
+      build: models_where(plan, build => build.stage == stage),
       needs: needs[at],
-      unbalanced: if reactions.has(stage) { balance.unbalanced(plan.builds, stage) } else { Map() },
+      unbalanced: if reactions.has(stage) { balance.unbalanced(plan, stage) } else { Map() },
     }
   })
 }
 
-fn models_where(plan: Plan, is_wanted: fn(Entry) -> Bool) -> List<Models> {
-  plan.entries.filter(is_wanted).map(entry => Models { card: entry.card, copies: entry.copies })
+fn models_where(plan: Plan, is_wanted: fn(Build) -> Bool) -> List<Models> {
+  plan.filter_map(build => if is_wanted(build) {
+    Models { card: build.card, copies: build.copies }
+  } else {
+    none
+  })
 }

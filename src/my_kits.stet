@@ -139,7 +139,7 @@ fn check_lessons(
   plan_of = plans.load_all(edit tx, page.items.map(lesson => lesson.id))
 
   items = page.items.map(lesson => {
-    builds = plan_of[lesson.id].builds
+    builds = plan_of[lesson.id]
     missing = supply.missing(builds, kit.pieces.value)
     Verdict {
       lesson: lesson.id,

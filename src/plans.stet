@@ -8,7 +8,8 @@ import ./pieces { Counts }
 import ./schedule { Entry, Schedule }
 import ./supply { Build, Copies, Stage }
 
-pub type Plan { pub readonly entries: List<Entry> = [], pub readonly builds: List<Build> = [] }
+// A plan has a Build for each of its lesson's entries, in their order.
+pub type Plan = List<Build>
 
 pub data EntryRow is Row {
   lesson_id: Int,
@@ -24,6 +25,7 @@ pub data LoadedRow is Row { entry: EntryRow, pieces: json.AsText<Counts> }
 // Every copy of every card that these rows give a lesson, and nothing of another's.
 pub spec fn builds_in(rows: [LoadedRow], lesson_id: Int) -> [Build] {
   rows.filter(row => row.entry.lesson_id == lesson_id).map(row => Build {
+    card: row.entry.card_id,
     pieces: row.pieces.value,
     copies: row.entry.copies,
     stage: row.entry.stage,
@@ -32,7 +34,7 @@ pub spec fn builds_in(rows: [LoadedRow], lesson_id: Int) -> [Build] {
 }
 
 pub spec fn add_up(plans: Map<Int, Plan>, rows: [LoadedRow]) -> Bool {
-  every id, plan in plans { identical(plan.builds[..], builds_in(rows, id)) }
+  every id, plan in plans { identical(plan[..], builds_in(rows, id)) }
 }
 
 // Returns a plan for each of the lessons, by its id.
@@ -56,14 +58,12 @@ pub fn read_rows(edit tx: Tx, lesson_ids: [Int]) -> List<LoadedRow> {
 fn by_lesson(lesson_ids: [Int], rows: [LoadedRow]) -> Map<Int, Plan> {
   claim add_up(result, rows)
 
-  var plans = Map.of(lesson_ids, id => (id, Plan {}))
+  var plans = Map.of(lesson_ids, id => (id, Plan()))
   for at, row in rows {
     invariant add_up(plans, rows[..at])
 
-    edit plan = plans[row.entry.lesson_id]
-    EntryRow { card_id, copies, stage, until, .. } = row.entry
-    plan.entries.push(Entry { card: card_id, copies, stage, until })
-    plan.builds.push(Build { pieces: row.pieces.value, copies, stage, until })
+    EntryRow { lesson_id, card_id, copies, stage, until, .. } = row.entry
+    plans[lesson_id].push(Build { card: card_id, pieces: row.pieces.value, copies, stage, until })
   }
 
   plans

@@ -113,7 +113,7 @@ fn check_kits(edit tx: Tx, batch: [LessonWithKit]) {
 
   plan_of = plans.load_all(edit tx, batch.map(lesson => lesson.id))
   for lesson in batch {
-    for piece, count in supply.missing(plan_of[lesson.id].builds, lesson.kit_pieces.value) {
+    for piece, count in supply.missing(plan_of[lesson.id], lesson.kit_pieces.value) {
       fail shortage(lesson.id, piece, count)
     }
   }
@@ -148,10 +148,10 @@ fn check_reactions(edit tx: Tx, batch: [LessonWithKit]) {
 
     for done, stage in lesson.reactions {
       invariant every earlier in lesson.reactions[..done] {
-        balance.balances(plan_of[lesson.id].builds, earlier)
+        balance.balances(plan_of[lesson.id], earlier)
       }
 
-      for element, count in balance.unbalanced(plan_of[lesson.id].builds, stage) {
+      for element, count in balance.unbalanced(plan_of[lesson.id], stage) {
         fail imbalance(lesson.id, stage, element, count)
       }
     }

@@ -5,9 +5,10 @@ import ./pieces { Counts, Piece }
 pub type Copies = Int where 1 <= it <= 1_000
 pub type Stage = Int where 1 <= it <= 100
 
-// One of a lesson's cards: the pieces in one model of it, how many are built, and the first and the
-// last stage in which they stand.
-pub data Build { pieces: Counts, copies: Copies, stage: Stage, until: Stage } where stage <= until
+// One of a lesson's entries: its card, the pieces in one model of that, how many are built, and the
+// first and the last stage in which they stand.
+pub data Build { card: Int, pieces: Counts, copies: Copies, stage: Stage, until: Stage }
+  where stage <= until
 
 // How many of a piece one stage needs.
 pub spec fn total(builds: [Build], stage: Int, piece: Piece) -> Int {

@@ -4,8 +4,8 @@ fn counts(carbon: pieces.Count, hydrogen: pieces.Count) -> Counts {
 
 test "a lesson needs the pieces of every copy of every card" {
   builds = [
-    Build { pieces: counts(1, 4), copies: 3, stage: 1, until: 1 },
-    Build { pieces: counts(2, 6), copies: 1, stage: 1, until: 1 },
+    Build { card: 1, pieces: counts(1, 4), copies: 3, stage: 1, until: 1 },
+    Build { card: 2, pieces: counts(2, 6), copies: 1, stage: 1, until: 1 },
   ]
   expect needs(builds) == Map.of_pairs([(Piece.carbon, 5), (Piece.hydrogen, 18)])
   expect missing(builds, counts(5, 18)).is_empty()
@@ -13,7 +13,8 @@ test "a lesson needs the pieces of every copy of every card" {
 }
 
 test "another piece of the same element is no substitute" {
-  builds = [Build { pieces: Map.of_pairs([(Piece.nitrogen, 1)]), copies: 1, stage: 1, until: 1 }]
+  nitrogen: Counts = Map.of_pairs([(Piece.nitrogen, 1)])
+  builds = [Build { card: 1, pieces: nitrogen, copies: 1, stage: 1, until: 1 }]
   expect missing(builds, Map.of_pairs([(Piece.nitrogen_4, 9)]))
     == Map.of_pairs([(Piece.nitrogen, 1)])
 }
