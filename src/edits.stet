@@ -81,7 +81,6 @@ pub fn join(
     }
   }
 
-  // allow(slow-guard): It reads the bonds twice for each join.
   joined.add_bond(Bond { from, to, order })
   prove every i, a in left {
     every j, b in right {
@@ -161,10 +160,6 @@ fn make_room(edit model: Molecule, side: Side, chosen: Int, sockets: Order) -> I
 }
 
 fn last_hydrogen_on(model: Molecule, atom: Int) -> Int? {
-  claim if result is some(found) {
-    model.has_atom(found) and model.atoms[found - 1].piece == :hydrogen
-  }
-
   claim if result is some(found) { is_hydrogen_on(model, atom, found) }
   claim every other in (result else 0) + 1..=model.atoms.size {
     not is_hydrogen_on(model, atom, other)

@@ -447,7 +447,6 @@ fn shifted(bonds: [Bond], offset: Size) -> List<Bond> {
 
 pub fn Molecule.add_bond(edit self, bond: Bond) {
   require @has_atom(bond.from) and @has_atom(bond.to) and bond.from != bond.to
-  require @free_sockets(bond.from) >= bond.order and @free_sockets(bond.to) >= bond.order
   proved require order_between(@bonds, bond.from, bond.to) == 0
   proved require @open_sockets(bond.from) >= bond.order and @open_sockets(bond.to) >= bond.order
   claim @atoms == old @atoms
