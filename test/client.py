@@ -63,9 +63,28 @@ def edit(card, recipe, status=200, label=None):
     return call("PATCH", f"/cards/{card['id']}", {"revision": card["revision"], "molecule": recipe}, status, label)
 
 
-def one_of_each(pieces):
-    """A row of five sulfur_6, with each of the other pieces bonded to one of them."""
-    atoms = ["sulfur_6"] * 5 + [piece for piece in pieces if piece != "sulfur_6"]
-    bonds = [{"from": a, "to": a + 1} for a in range(1, 5)]
-    bonds += [{"from": 1 + a % 5, "to": a} for a in range(6, len(atoms) + 1)]
-    return {"type": "draw", "atoms": atoms, "bonds": bonds, "steps": [list(range(1, len(atoms) + 1))]}
+def every_piece(**counts):
+    """The most that a kit may have of every piece, apart from those that are given a count."""
+    return {**{listing["piece"]: 1_000_000 for listing in call("GET", "/pieces")}, **counts}
+
+
+def kit_body(pieces):
+    return {"name": "A kit", "pieces": pieces}
+
+
+def add_kit(pieces):
+    return call("POST", "/kits", kit_body(pieces), 201)["id"]
+
+
+def entry(card, **fields):
+    return {"card": card["id"], **fields}
+
+
+def lesson_body(kit, entries, **fields):
+    return {"title": "A lesson", "kit": kit, "cards": entries, **fields}
+
+
+def add_published(body):
+    lesson = call("POST", "/lessons", body, 201)["id"]
+    call("POST", f"/lessons/{lesson}/publish")
+    return lesson

@@ -1,31 +1,9 @@
 #!/usr/bin/env python3
 """Sends the built server the largest cards and lessons that it allows, and prints how long each takes."""
-from client import add_card, call, edit, one_of_each, server
+from client import add_card, add_kit, add_published, call, edit, entry, every_piece, kit_body, lesson_body, server
+from drawings import chain, cut, join, one_of_each, swap
 
 MAX_ATOMS, MAX_CARDS, MAX_COPIES, MAX_STAGES, PAGE = 2000, 100, 1000, 100, 100
-
-
-def chain(piece, size, reach=1):
-    """A row of atoms with a step each, in which each is bonded to the next `reach` atoms."""
-    atoms = range(1, size + 1)
-    return {
-        "type": "draw",
-        "atoms": [piece] * size,
-        "bonds": [{"from": a, "to": b, "order": 1} for a in atoms for b in range(a + 1, min(a + reach, size) + 1)],
-        "steps": [[atom] for atom in atoms],
-    }
-
-
-def join(first, first_atom, second, second_atom):
-    return {
-        "type": "join",
-        "first": {"card": first["id"], "revision": first["revision"], "atom": first_atom},
-        "second": {"card": second["id"], "revision": second["revision"], "atom": second_atom},
-    }
-
-
-def cut(card, keep, remove):
-    return {"type": "cut", "card": card["id"], "revision": card["revision"], "keep": keep, "remove": remove}
 
 
 def largest_cards():
@@ -49,14 +27,14 @@ def largest_cards():
 
 def largest_lessons():
     cards = [add_card(chain("carbon", 10)) for _ in range(MAX_CARDS)]
-    stock = {"name": "A kit", "pieces": {"carbon": 10 * MAX_CARDS * MAX_COPIES}}
-    kit = call("POST", "/kits", stock, 201)["id"]
-    plan = {"title": "A lesson", "kit": kit, "cards": [{"card": card["id"], "copies": MAX_COPIES} for card in cards]}
+    stock = {"carbon": 10 * MAX_CARDS * MAX_COPIES}
+    kit = add_kit(stock)
+
+    def lesson_of(listed):
+        return lesson_body(kit, [entry(card, copies=MAX_COPIES) for card in listed])
 
     # This is one more than a page, and than the lessons that an edit checks at a time.
-    for _ in range(PAGE + 1):
-        last = call("POST", "/lessons", plan, 201)["id"]
-        call("POST", f"/lessons/{last}/publish")
+    *_, last = [add_published(lesson_of(cards)) for _ in range(PAGE + 1)]
 
     used = {card["id"] for card in cards}
     listed = call("GET", "/cards", label="count the lessons of a page of cards that they all use")["items"]
@@ -68,17 +46,16 @@ def largest_lessons():
     [item] = call("GET", f"/lessons?card={cards[0]['id']}&after={page['next']}")["items"]
     assert len(page["items"]) == PAGE and item["id"] == last
 
-    call("PUT", f"/kits/{kit}", stock, label="edit a kit that all of the lessons use")
+    call("PUT", f"/kits/{kit}", kit_body(stock), label="edit a kit that all of the lessons use")
     smaller = edit(cards[0], chain("carbon", 9), label="edit a card that they all use")
 
     # Only the last lesson now has no carbon to spare.
-    plan["cards"][0]["card"] = cards[1]["id"]
-    plan["cards"][1:3] = [{"card": smaller["id"], "copies": MAX_COPIES}, {"card": add_card(chain("carbon", 11))["id"], "copies": MAX_COPIES}]
-    call("PUT", f"/lessons/{last}", plan, label="replace a lesson")
+    larger = add_card(chain("carbon", 11))
+    call("PUT", f"/lessons/{last}", lesson_of([cards[1], smaller, larger, *cards[3:]]), label="replace a lesson")
     refusal = edit(smaller, chain("carbon", 10), 409, "refuse an edit for the last lesson's sake")
     assert refusal["error"] == f"published lesson {last} would need 1000 more carbon than its kit contains"
 
-    own = call("POST", "/my-kits", {"name": "Mine", "pieces": {"carbon": 999_000}}, 201)["id"]
+    own = call("POST", "/my-kits", kit_body({"carbon": 999_000}), 201)["id"]
     page = call("GET", f"/my-kits/{own}/lessons", label="check a page of lessons against a teacher's kit")
     assert [item["can_build"] for item in page["items"]] == [True] * PAGE
     [item] = call("GET", f"/my-kits/{own}/lessons?after={page['next']}")["items"]
@@ -86,42 +63,42 @@ def largest_lessons():
 
 
 def largest_stages():
-    pieces = [listing["piece"] for listing in call("GET", "/pieces")]
-    recipe = one_of_each(pieces)
+    stock = every_piece()
+    recipe = one_of_each(stock)
     cards = [add_card(recipe) for _ in range(MAX_CARDS)]
-    stock = {"name": "A kit", "pieces": {piece: 1_000_000 for piece in pieces}}
-    kit = call("POST", "/kits", stock, 201)["id"]
+    kit = add_kit(stock)
     stages = list(range(1, MAX_STAGES + 1))
-    entries = [{"card": card["id"], "copies": MAX_COPIES, "stage": stage} for card, stage in zip(cards, stages)]
-    standing = {"title": "A lesson", "kit": kit, "cards": [{**entry, "until": MAX_STAGES} for entry in entries]}
-    reacting = {"title": "A lesson", "kit": kit, "cards": entries, "reactions": stages[1:]}
 
-    for plan in [standing] * PAGE + [reacting] * (PAGE + 1):
-        last = call("POST", "/lessons", plan, 201)["id"]
-        call("POST", f"/lessons/{last}/publish")
+    def in_turn(listed, **fields):
+        """Entries that build each of the cards in a stage of its own."""
+        return [entry(card, copies=MAX_COPIES, stage=stage, **fields) for card, stage in zip(listed, stages)]
+
+    standing = lesson_body(kit, in_turn(cards, until=MAX_STAGES))
+    reacting = lesson_body(kit, in_turn(cards), reactions=stages[1:])
+    *_, last = [add_published(body) for body in [standing] * PAGE + [reacting] * (PAGE + 1)]
 
     shown = call("PUT", f"/lessons/{last}", {**standing, "reactions": []}, label="replace a lesson of the most stages")
     assert [stage["needs"]["carbon"] for stage in shown["stages"]] == [MAX_COPIES * stage for stage in stages]
 
     # Only the last lesson has this card, in its last stage.
     odd = add_card(recipe)
-    reacting["cards"][-1]["card"] = odd["id"]
-    call("PUT", f"/lessons/{last}", reacting, label="replace it with one of the most reactions")
-    retitled = {"title": "A new title", "kit": kit, "cards": reacting["cards"]}
+    with_odd = in_turn([*cards[:-1], odd])
+    replaced = lesson_body(kit, with_odd, reactions=stages[1:])
+    call("PUT", f"/lessons/{last}", replaced, label="replace it with one of the most reactions")
+    retitled = lesson_body(kit, with_odd, title="A new title")
     assert call("PUT", f"/lessons/{last}", retitled, label="save it without them")["reactions"] == stages[1:]
     assert call("GET", f"/lessons/{last}", label="read that lesson")["needs"]["carbon"] == MAX_COPIES
 
-    stock["pieces"]["carbon"] -= 1
-    call("PUT", f"/kits/{kit}", stock, label="edit a kit that all of those lessons use")
-    swapped = {**recipe, "atoms": ["sulfur_4" if atom == "sulfur" else atom for atom in recipe["atoms"]]}
-    edit(cards[0], swapped, label="swap a piece for another of its element, in a card that they all use")
-    no_carbon = {**recipe, "atoms": ["silicon" if atom == "carbon" else atom for atom in recipe["atoms"]]}
+    one_fewer = {**stock, "carbon": stock["carbon"] - 1}
+    call("PUT", f"/kits/{kit}", kit_body(one_fewer), label="edit a kit that all of those lessons use")
+    other_sulfur = swap(recipe, "sulfur", "sulfur_4")
+    edit(cards[0], other_sulfur, label="swap a piece for another of its element, in a card that they all use")
+    no_carbon = swap(recipe, "carbon", "silicon")
     assert edit(cards[1], no_carbon, 409, "refuse an edit that unbalances them")["code"] == "unbalanced"
     refusal = edit(odd, no_carbon, 409)
     assert refusal["error"] == f"stage 100 of published lesson {last} would build 1000 fewer C than it takes apart"
 
-    stock["pieces"]["carbon"] = MAX_COPIES
-    own = call("POST", "/my-kits", stock, 201)["id"]
+    own = call("POST", "/my-kits", kit_body({**stock, "carbon": MAX_COPIES}), 201)["id"]
     page = call("GET", f"/my-kits/{own}/lessons?card={cards[0]['id']}", label="check a page of them against a teacher's kit")
     assert [item["short_stages"] for item in page["items"]] == [stages[1:]] * PAGE
 

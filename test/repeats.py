@@ -7,40 +7,36 @@ import contextlib
 import time
 from concurrent.futures import ThreadPoolExecutor
 
-from client import add_card, call, edit, one_of_each, server
+from client import add_card, add_kit, add_published, call, edit, entry, every_piece, kit_body, lesson_body, server
+from drawings import hydride, one_of_each, swap
 
 STAGES = list(range(1, 101))
 
 
-def hydride(piece, hydrogens):
-    atoms = list(range(1, hydrogens + 2))
-    bonds = [{"from": 1, "to": atom} for atom in atoms[1:]]
-    return {"type": "draw", "atoms": [piece] + ["hydrogen"] * hydrogens, "bonds": bonds, "steps": [atoms]}
-
-
-def add_published(kit, cards, reactions=()):
-    """Each of the cards is built in a stage of its own."""
-    entries = [{"card": card["id"], "stage": stage} for card, stage in zip(cards, STAGES)]
-    plan = {"title": "A lesson", "kit": kit["id"], "cards": entries, "reactions": reactions}
-    return call("POST", f"/lessons/{call('POST', '/lessons', plan, 201)['id']}/publish")["id"]
+def rebuilding(kit, card, stages=STAGES, reactions=()):
+    """A lesson that builds the card again in each of the stages."""
+    return lesson_body(kit, [entry(card, stage=stage) for stage in stages], reactions=reactions)
 
 
 @contextlib.contextmanager
 def methane_lessons(**counts):
     """Starts a server with a kit, and 1,000 lessons of one methane card each."""
     with server():
-        pieces = {listing["piece"]: 1_000_000 for listing in call("GET", "/pieces")}
-        kit = call("POST", "/kits", {"name": "A kit", "pieces": {**pieces, **counts}}, 201)
+        kit = add_kit(every_piece(**counts))
         for _ in range(1000):
-            add_published(kit, [add_card(hydride("carbon", 4))])
+            add_published(rebuilding(kit, add_card(hydride("carbon", 4)), stages=[1]))
         yield kit
+
+
+def pieces_in(kit):
+    return call("GET", f"/kits/{kit}")["pieces"]
 
 
 def time_allowed(kit):
     """Two seconds, or more if the machine is slow to edit the kit, which reaches every lesson."""
-    kit["pieces"]["iodine"] -= 1
+    stock = pieces_in(kit)
     start = time.monotonic()
-    call("PUT", f"/kits/{kit['id']}", {"name": "A kit", "pieces": kit["pieces"]})
+    call("PUT", f"/kits/{kit}", kit_body({**stock, "iodine": stock["iodine"] - 1}))
     return max(2, 3 * (time.monotonic() - start))
 
 
@@ -54,17 +50,17 @@ def within(seconds):
 
 def add_x(kit, reactions=()):
     """Returns a card of every piece, its drawing with sulfur_4 for sulfur, and 100 lessons that list it 100 times."""
-    recipe = one_of_each(kit["pieces"])
+    recipe = one_of_each(pieces_in(kit))
     card = add_card(recipe)
-    swapped = {**recipe, "atoms": ["sulfur_4" if atom == "sulfur" else atom for atom in recipe["atoms"]]}
-    return card, swapped, [add_published(kit, [card] * len(STAGES), reactions) for _ in range(100)]
+    lessons = [add_published(rebuilding(kit, card, reactions=reactions)) for _ in range(100)]
+    return card, swap(recipe, "sulfur", "sulfur_4"), lessons
 
 
 def an_edit_is_saved(kit, reactions):
     card, swapped, lessons = add_x(kit, reactions)
     author = call("POST", "/accounts", {"name": "Bo", "role": "author"}, 201)["id"]
     token = call("POST", f"/accounts/{author}/token", status=201)["token"]
-    draft = {"title": "A draft", "kit": kit["id"], "cards": [{"card": add_card(hydride("carbon", 4))["id"]}]}
+    draft = lesson_body(kit, [entry(add_card(hydride("carbon", 4)))], title="A draft")
 
     # Another author adds a draft while the edit is under way.
     with within(time_allowed(kit)), ThreadPoolExecutor() as pool:
@@ -87,7 +83,7 @@ def an_edit_is_refused(kit):
 
 def water_is_redrawn(kit):
     water = add_card(hydride("oxygen", 2))
-    lessons = [add_published(kit, [water] * len(STAGES)) for _ in range(200)]
+    lessons = [add_published(rebuilding(kit, water)) for _ in range(200)]
     with within(time_allowed(kit)):
         edit(water, hydride("sulfur", 2), label="redraw water as H2S")
     for lesson in lessons:
