@@ -123,8 +123,8 @@ test "a lesson that doesn't balance can't be published, and a published one can'
 
     // The database refuses these too.
     expect not commits(["update lesson set reactions = array[2]"])
-    expect not commits(["update lesson_card set copies = 1 where card_id = 7"])
-    expect not commits(["update lesson_card set until = 2 where card_id = 1"])
+    expect not commits(["update lesson_card set copies = 1 where card_id = {h2o}"])
+    expect not commits(["update lesson_card set until = 2 where card_id = {ch4}"])
     expect commits(["update lesson set reactions = array[]::integer[]"])
   })
 }
@@ -140,8 +140,8 @@ test "a card in a published reaction can be renamed, but its atoms only change o
     expect refusal.text_at("error")
       == "stage 2 of published lesson 1 would build 2 more O than it takes apart"
     expect not commits([
-      "delete from atom where card_id = 7 and number = 3",
-      "update card set pieces = jsonb_build_object('oxygen', 1, 'hydrogen', 1) where id = 7",
+      "delete from atom where card_id = {h2o} and number = 3",
+      "update card set pieces = jsonb_build_object('oxygen', 1, 'hydrogen', 1) where id = {h2o}",
     ])
 
     expect admin().patch("/cards/{h2o}", `{"revision":1,"name":"Steam"}`).status() == 200
