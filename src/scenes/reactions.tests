@@ -282,15 +282,20 @@ test "an empty list clears a lesson's reactions, a null is refused, and a new le
 }
 
 test "a save that leaves out reactions never undoes those that another author sends at once" {
-  with_burning_hydrogen(() => {
+  with_server(() => {
+    // A race is tried in more orders if its scene is short, so this has just one card.
+    (card, kit_id) = (add_card(admin(), water), add_kit(kit(0, 2, oxygen: 1)))
+    entries = [entry(card, 1), entry(card, 2)]
+    _ = add_published(kit_id, entries)
+
     (ann, bo) = (add_account("ann", "author"), add_account("bo", "author"))
     (before, sent) = each(("[2]", "[]"), ("[]", "[2]"))
-    expect ann.put("/lessons/1", burning_hydrogen(reactions: before)).status() == 200
+    expect ann.put("/lessons/1", lesson(kit_id, entries, reactions: before)).status() == 200
 
     replies = simulate(only: [], () => tasks.map_index(2, i => if i == 0 {
-      ann.put("/lessons/1", burning_hydrogen())
+      ann.put("/lessons/1", lesson(kit_id, entries))
     } else {
-      bo.put("/lessons/1", burning_hydrogen(reactions: sent))
+      bo.put("/lessons/1", lesson(kit_id, entries, reactions: sent))
     }))
 
     expect replies.all(reply => reply.status() == 200)
